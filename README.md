@@ -1,0 +1,3 @@
+# convex
+
+A Stet package that splits a simple polygon into convex pieces along its diagonals.

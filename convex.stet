@@ -1,0 +1,3 @@
+// Splits a simple polygon into convex pieces along its diagonals.
+
+pub module
