@@ -1,0 +1,39 @@
+// Exact tests on points. "Left", "above" and "counterclockwise" all take y to point up.
+
+pub data Point { x: Int, y: Int }
+
+// Points are ordered by x, and then by y.
+pub Point is Ordered
+
+// 1 is a left turn, -1 is a right turn, and 0 is straight on or straight back.
+pub type Turn = Int where -1 <= it <= 1
+
+// Twice the signed area of a triangle, which is positive if it runs counterclockwise.
+pub spec fn triangle_area(a: Point, b: Point, c: Point) -> Int {
+  (b.x - a.x) * (c.y - a.y) - (b.y - a.y) * (c.x - a.x)
+}
+
+// Says which way the path from a through b to c turns.
+pub fn turn(a: Point, b: Point, c: Point) -> Turn {
+  claim (result > 0) == (triangle_area(a, b, c) > 0)
+  claim (result < 0) == (triangle_area(a, b, c) < 0)
+
+  // The usual product of differences can overflow an i128. The area is also the sum of three cross
+  // products, each of which fits. If two of them overflow together, they outweigh the third.
+  first = cross(a, b)
+  both = first.checked_add(cross(b, c)) else return if first > 0 { 1 } else { -1 }
+  direct = cross(a, c)
+  if both > direct { 1 } else if both < direct { -1 } else { 0 }
+}
+
+fn cross(a: Point, b: Point) -> i128 { i128(a.x) * b.y - i128(a.y) * b.x }
+
+// Whether the segments ab and cd pass through each other. To touch or overlap isn't to cross.
+pub fn segments_cross(a: Point, b: Point, c: Point, d: Point) -> Bool {
+  turn(a, b, c) * turn(a, b, d) < 0 and turn(c, d, a) * turn(c, d, b) < 0
+}
+
+// Whether a point is on the segment ab, and isn't one of its ends.
+pub fn is_between(a: Point, point: Point, b: Point) -> Bool {
+  (a < point < b or b < point < a) and turn(a, point, b) == 0
+}
