@@ -1,0 +1,65 @@
+import random
+import /tests/model
+import /tests/shapes { outline, random_point, random_polygon }
+
+expect sweep([]) fails :too_few_corners
+expect sweep(outline([(0, 0), (1, 0)])) fails :too_few_corners
+expect sweep(outline([(0, 0), (1, 0), (0, 1), (0, 0)])) fails :repeated_corner(0, 3)
+expect sweep(outline([(0, 0), (1, 1), (2, 2)])) fails :corner_on_side(1, 2)
+expect sweep(outline([(0, 0), (4, 0), (4, 4), (2, 0), (0, 4)])) fails :corner_on_side(3, 0)
+expect sweep(outline([(0, 0), (2, 2), (2, 0), (0, 2)])) fails :crossing_sides(0, 2)
+expect "{NotSimple.corner_on_side(3, 0)}" == "corner 3 lies on the side after corner 0"
+
+test "each stop names the sides below and above its corner" {
+  expect sweep(outline([(0, 0), (1, -1), (3, 0), (2, 1)])) == [
+    Stop { corner: 0, below: none, above: none },
+    Stop { corner: 1, below: none, above: 3 },
+    Stop { corner: 3, below: 1, above: none },
+    Stop { corner: 2, below: none, above: none },
+  ]
+}
+
+// A simple outline has to be accepted, and any other refused for a fault that it has.
+fn is_judged_rightly(points: [Point]) -> Bool {
+  _ = sweep(points) catch fault {
+    return not model.is_simple(points) and has_fault(points, fault)
+  }
+
+  model.is_simple(points)
+}
+
+fn has_fault(points: [Point], fault: NotSimple) -> Bool {
+  match fault {
+    :too_few_corners => points.size < 3
+    :repeated_corner(a, b) => a < b and points[a] == points[b]
+    :corner_on_side(corner, side) => {
+      end = (side + 1) % points.size
+      corner != side
+        and corner != end
+        and model.is_on_segment(points[corner], points[side], points[end])
+    }
+    :crossing_sides(a, b) => 1 < b - a < points.size - 1 and model.sides_meet(points, a, b)
+  }
+}
+
+test "every outline of up to 6 corners on a 3 by 3 grid is judged rightly" {
+  size = each(3..=6)
+  for code in 0..9.pow(size) {
+    points = List.filled_by(size, i => Point { x: code / 9.pow(i) % 3, y: code / 9.pow(i) / 3 % 3 })
+    expect is_judged_rightly(points)
+  }
+}
+
+test "a simple polygon is judged rightly, before and after one of its corners moves" {
+  grid = each(5, 9, 1000)
+  var rng = random.new(1)
+  for _ in 0..200 {
+    points = random_polygon(edit rng, 4 + rng.below(22), grid)
+    expect is_judged_rightly(points)
+    for corner in 0..points.size {
+      var moved = copy points
+      moved[corner] = random_point(edit rng, grid)
+      expect is_judged_rightly(moved)
+    }
+  }
+}
