@@ -40,3 +40,63 @@ pub fn is_simple(points: [Point]) -> Bool {
 
   true
 }
+
+// Twice the signed area, added up as a fan of triangles.
+pub fn area(points: [Point]) -> Int {
+  var total = 0
+  for i in 2..points.size { total += cross(points[0], points[i - 1], points[i]) }
+  total
+}
+
+// Whether the segment between two corners is strictly inside the polygon, apart from its ends.
+pub fn is_diagonal(points: [Point], from: Int, to: Int) -> Bool {
+  a = points[from]
+  b = points[to]
+  for i, p in points {
+    next = (i + 1) % points.size
+    shared_ends = [i, next].count(end => end == from or end == to)
+    if shared_ends == 2 or (p != a and p != b and is_on_segment(p, a, b)) { return false }
+    if shared_ends == 0 and segments_meet(a, b, p, points[next]) { return false }
+  }
+
+  doubled = points.map(p => Point { x: 2 * p.x, y: 2 * p.y })
+  is_inside(doubled, Point { x: a.x + b.x, y: a.y + b.y })
+}
+
+// Counts the sides that a ray to the right crosses. The point mustn't be on the outline.
+fn is_inside(points: [Point], p: Point) -> Bool {
+  var crossings = 0
+  for i, a in points {
+    b = corner(points, i + 1)
+    if (a.y > p.y) != (b.y > p.y) and (cross(a, b, p) > 0) == (b.y > a.y) { crossings += 1 }
+  }
+
+  crossings % 2 == 1
+}
+
+// Whether a piece has some area, and no corner outside the line of any of its sides.
+pub fn is_convex(points: [Point], piece: [Int]) -> Bool {
+  winding = area(points).sign()
+  area(piece.map(i => points[i])).sign() == winding and sides_of(piece).all(((a, b)) => {
+    piece.all(c => cross(points[a], points[b], points[c]) * winding >= 0)
+  })
+}
+
+pub fn sides_of(piece: [Int]) -> List<(Int, Int)> {
+  List.filled_by(piece.size, i => (piece[i], piece[(i + 1) % piece.size]))
+}
+
+// Expects convex pieces that cover the polygon once. They do if they all run the same way, and
+// their sides cancel in pairs to leave just the polygon's.
+pub fn expect_tiling(points: [Point], pieces: [List<Int>]) {
+  expect pieces.all(piece => is_convex(points, piece))
+  expect pieces.sum(piece => area(piece.map(i => points[i]))) == area(points)
+
+  sides = pieces.flat_map(piece => sides_of(piece))
+  outer_sides = sides_of(List.filled_by(points.size, i => i))
+  expect Set.of(sides).size == sides.size
+  expect outer_sides.all(side => sides.has(side))
+  for (a, b) in sides {
+    expect outer_sides.has((a, b)) or (sides.has((b, a)) and is_diagonal(points, a, b))
+  }
+}

@@ -27,3 +27,19 @@ pub fn random_polygon(edit rng: random.Rng, size: Int, grid: Int) -> List<Point>
 pub fn random_point(edit rng: random.Rng, grid: Int) -> Point {
   Point { x: rng.below(grid) - grid / 2, y: rng.below(grid) - grid / 2 }
 }
+
+// Every simple polygon on a grid, in both directions, starting from its first corner in the grid.
+pub fn all_polygons(width: Int, height: Int) -> List<List<Point>> {
+  grid = List.filled_by(width * height, i => Point { x: i / height, y: i % height })
+  var found = List<List<Point>>()
+  var paths: List<List<Point>> = grid.map(point => List.filled(1, point))
+  while paths.pop() is some(path) {
+    for point in grid {
+      if path[0] < point and not path.has(point) { paths.push(path + [point]) }
+    }
+
+    if model.is_simple(path) { found.push(path) }
+  }
+
+  found
+}
