@@ -1,0 +1,69 @@
+// Turns the diagonals that a mode has chosen into pieces, and the cuts that join them.
+
+// A diagonal that two pieces have as a side.
+pub data Cut {
+  // Indexes of the polygon's corners, the lower one first.
+  from: Int,
+  to: Int,
+
+  // Indexes into Partition.pieces. The first piece has only corners in from..=to.
+  pieces: (Int, Int),
+}
+
+pub data Partition {
+  // Each piece lists indexes of the polygon's corners in rising order, so it runs the same way
+  // round as the polygon.
+  pieces: List<List<Int>>,
+
+  // There is one cut fewer than there are pieces.
+  cuts: List<Cut>,
+}
+
+pub data Diagonal { low: Int, high: Int } where 0 <= low < high
+
+// Cuts a polygon of `size` corners along diagonals that don't cross, given in any order.
+pub fn cut_along(size: Int, diagonals: [Diagonal]) -> Partition {
+  // A diagonal cuts off the corners between its ends. Those nested inside it go first, so that it
+  // cuts off a single piece.
+  var pieces = List<List<Int>>(), rest: List<Int> = [0]
+  for diagonal in diagonals.sorted_by(diagonal => (diagonal.high, -diagonal.low)) {
+    walk_to(edit rest, diagonal.high)
+    pieces.push(cut_off(edit rest, diagonal.low))
+  }
+
+  walk_to(edit rest, size - 1)
+  pieces.push(rest)
+  cuts = cuts_between(size, pieces)
+  Partition { pieces, cuts }
+}
+
+// Extends a path along the polygon's sides.
+fn walk_to(edit path: List<Int>, end: Int) {
+  for corner in path[path.size - 1]..end { path.push(corner + 1) }
+}
+
+// Returns the path from `start` on, and leaves a shortcut between that part's ends in its place.
+fn cut_off(edit path: List<Int>, start: Int) -> List<Int> {
+  at = path.find_last_where(corner => corner == start) else panic("two cuts cross")
+  piece = path.split_off(at)
+  path.extend([start, piece[piece.size - 1]])
+  piece
+}
+
+// A piece's side that skips corners is a cut. Across it is the latest piece before this one that
+// starts where the side does.
+fn cuts_between(size: Int, pieces: [List<Int>]) -> List<Cut> {
+  var cuts = List<Cut>(), latest_from: List<Int?> = List.filled(size, none)
+  for index, piece in pieces {
+    for i in 1..piece.size {
+      (from, to) = (piece[i - 1], piece[i])
+      if to == from + 1 { continue }
+      across = latest_from[from] else panic("a piece was cut off wherever corners are skipped")
+      cuts.push(Cut { from, to, pieces: (across, index) })
+    }
+
+    latest_from[piece[0]] = index
+  }
+
+  cuts
+}
