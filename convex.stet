@@ -1,3 +1,38 @@
-// Splits a simple polygon into convex pieces along its diagonals.
+// Splits a simple polygon into convex pieces along its diagonals, with exact integer arithmetic.
 
 pub module
+
+import ./src/geometry
+import ./src/partition
+import ./src/polygon { Polygon }
+import ./src/quick
+import ./src/sweep
+
+pub type Point = geometry.Point
+pub type Partition = partition.Partition
+pub type Cut = partition.Cut
+pub type NotSimple = sweep.NotSimple
+
+// The most corners that a piece may have, counting straight ones.
+pub type CornerLimit = Int where it >= 3
+
+pub type Mode = quick
+
+// Splits the polygon that has these corners. They may run either way round, and the first isn't
+// repeated at the end.
+pub fn split(corners: [Point], mode: Mode, max_corners: CornerLimit? = none) -> Partition
+    fails NotSimple {
+  polygon = Polygon(corners)
+  limit: Int = max_corners else corners.size
+  diagonals = match mode {
+    :quick => quick.diagonals(polygon, limit)
+  }
+
+  // The searches aren't proved, and a bad piece would only show as an odd collision, far from here.
+  answer = partition.cut_along(corners.size, diagonals)
+  if not answer.pieces.all(piece => piece.size <= limit and polygon.is_convex_piece(piece)) {
+    panic("a piece isn't convex, or has too many corners")
+  }
+
+  answer
+}

@@ -28,3 +28,25 @@ pub fn Polygon.turn(self, a: Int, b: Int, c: Int) -> Turn {
   leftward = geometry.turn(@points[a], @points[b], @points[c])
   if @is_counterclockwise { leftward } else { -leftward }
 }
+
+pub fn Polygon.is_dent(self, a: Int, b: Int, c: Int) -> Bool { @turn(a, b, c) < 0 }
+
+pub fn Polygon.has_dent_at(self, corner: Int) -> Bool {
+  @is_dent(@previous(corner), corner, @next(corner))
+}
+
+pub fn Polygon.is_convex(self) -> Bool {
+  every corner in 0..@points.size { not @has_dent_at(corner) }
+}
+
+// Whether a piece that was cut from this polygon has no dent, and isn't flat.
+pub fn Polygon.is_convex_piece(self, piece: [Int]) -> Bool {
+  var is_flat = true
+  for i, corner in piece {
+    turn = @turn(piece[(i - 1).floor_mod(piece.size)], corner, piece[(i + 1) % piece.size])
+    if turn < 0 { return false }
+    if turn > 0 { is_flat = false }
+  }
+
+  not is_flat
+}

@@ -1,0 +1,97 @@
+import random
+import ./tests/model
+import ./tests/shapes { all_polygons, outline, random_polygon }
+
+const hexagon = outline([(1, 0), (3, 0), (4, 2), (3, 4), (1, 4), (0, 2)])
+
+test "a dart is cut at its dent" {
+  expect split(outline([(0, 0), (2, 1), (4, 0), (2, 4)]), each(Mode.all))
+    == Partition { pieces: [[1, 2, 3], [0, 1, 3]], cuts: [Cut { from: 1, to: 3, pieces: (0, 1) }] }
+}
+
+test "a convex polygon within the limit comes back whole" {
+  corners = each(hexagon, hexagon.reversed())
+  limit: CornerLimit? = each(none, some(6), some(Int.max_value()))
+  expect split(corners, each(Mode.all), limit)
+    == Partition { pieces: [[0, 1, 2, 3, 4, 5]], cuts: [] }
+}
+
+test "a convex polygon over the limit is cut" {
+  expect split(hexagon, each(Mode.all), max_corners: 5).pieces.size == 2
+}
+
+test "a straight corner isn't a dent, but counts toward the limit" {
+  box = outline([(0, 0), (1, 0), (2, 0), (2, 2), (0, 2)])
+  mode = each(Mode.all)
+  expect split(box, mode).pieces == [[0, 1, 2, 3, 4]]
+  expect split(box, mode, max_corners: 4).pieces.size == 2
+}
+
+test "a five-pointed star is refused, though it turns the same way at every corner" {
+  star = outline([(0, 10), (-6, -8), (10, 3), (-10, 3), (6, -8)])
+  expect split(star, each(Mode.all)) fails :crossing_sides(_, _)
+}
+
+expect CornerLimit.of(2) is none
+
+// Expects all that both modes promise.
+fn expect_sound(corners: [Point], limit: CornerLimit?, answer: Partition) {
+  model.expect_tiling(corners, answer.pieces)
+  expect answer.pieces.all(piece => piece.is_sorted())
+  if limit is some(most) { expect answer.pieces.all(piece => piece.size <= most) }
+
+  expect answer.cuts.size == answer.pieces.size - 1
+  expect Set.of(answer.cuts.map(cut => (cut.from, cut.to))).size == answer.cuts.size
+  for cut in answer.cuts {
+    expect cut.from < cut.to
+    expect model.sides_of(answer.pieces[cut.pieces.0]).has((cut.to, cut.from))
+    expect model.sides_of(answer.pieces[cut.pieces.1]).has((cut.from, cut.to))
+  }
+
+  for cut in answer.cuts {
+    var joined = (answer.pieces[cut.pieces.0] + answer.pieces[cut.pieces.1]).sorted()
+    joined.dedup()
+    expect not model.is_convex(corners, joined) or (limit is some(most) and joined.size > most)
+  }
+}
+
+const limits: List<CornerLimit?> = [none, 3, 4, 5, 6, 8]
+
+fn expect_rules(corners: [Point], limit: CornerLimit?) {
+  expect_sound(corners, limit, split(corners, :quick, limit))
+}
+
+test "the rules hold for every polygon on a 3 by 3 grid" {
+  for corners in all_polygons(3, 3) {
+    for limit in limits { expect_rules(corners, limit) }
+  }
+}
+
+test "the rules hold for random polygons" {
+  grid = each(4, 5, 7, 1000)
+  var rng = random.new(3)
+  for _ in 0..200 {
+    corners = random_polygon(edit rng, 4 + rng.below(16), grid)
+    for limit in limits { expect_rules(corners, limit) }
+  }
+}
+
+test "stretching a polygon across all of Int's range doesn't change its pieces" (
+  seed: u32,
+  mode: Mode,
+) {
+  var rng = random.new(seed)
+  corners = random_polygon(edit rng, 14, 7)
+  scale = Int.max_value() / 3
+  stretched = corners.map(corner => Point { x: corner.x * scale, y: corner.y * scale })
+  expect split(stretched, mode) == split(corners, mode)
+}
+
+test "any input is split or refused, without a panic" (
+  corners: List<Point>,
+  mode: Mode,
+  limit: CornerLimit?,
+) {
+  answer = split(corners, mode, limit) catch _ { return }
+  expect answer.pieces.sum(piece => piece.size - 2) == corners.size - 2
+}
