@@ -7,6 +7,7 @@ import ./src/partition
 import ./src/polygon { Polygon }
 import ./src/quick
 import ./src/sweep
+import ./src/thorough
 
 pub type Point = geometry.Point
 pub type Partition = partition.Partition
@@ -16,7 +17,9 @@ pub type NotSimple = sweep.NotSimple
 // The most corners that a piece may have, counting straight ones.
 pub type CornerLimit = Int where it >= 3
 
-pub type Mode = quick
+// The quick mode suits any size, and leaves no cut that could be removed. The thorough mode finds
+// the fewest pieces, in a time that grows with about the cube of the number of corners.
+pub type Mode = quick | thorough
 
 // Splits the polygon that has these corners. They may run either way round, and the first isn't
 // repeated at the end.
@@ -26,6 +29,7 @@ pub fn split(corners: [Point], mode: Mode, max_corners: CornerLimit? = none) -> 
   limit: Int = max_corners else corners.size
   diagonals = match mode {
     :quick => quick.diagonals(polygon, limit)
+    :thorough => thorough.diagonals(polygon, limit)
   }
 
   // The searches aren't proved, and a bad piece would only show as an odd collision, far from here.

@@ -1,6 +1,6 @@
 import random
 import ./tests/model
-import ./tests/shapes { all_polygons, outline, random_polygon }
+import ./tests/shapes { all_polygons, dented_bowl, outline, random_polygon, with_straight_corners }
 
 const hexagon = outline([(1, 0), (3, 0), (4, 2), (3, 4), (1, 4), (0, 2)])
 
@@ -58,7 +58,12 @@ fn expect_sound(corners: [Point], limit: CornerLimit?, answer: Partition) {
 const limits: List<CornerLimit?> = [none, 3, 4, 5, 6, 8]
 
 fn expect_rules(corners: [Point], limit: CornerLimit?) {
-  expect_sound(corners, limit, split(corners, :quick, limit))
+  quickly = split(corners, :quick, limit)
+  thoroughly = split(corners, :thorough, limit)
+  expect_sound(corners, limit, quickly)
+  expect_sound(corners, limit, thoroughly)
+  expect thoroughly.pieces.size <= quickly.pieces.size
+  expect thoroughly.pieces.size == model.fewest_pieces(corners, limit else Int.max_value())
 }
 
 test "the rules hold for every polygon on a 3 by 3 grid" {
@@ -72,6 +77,23 @@ test "the rules hold for random polygons" {
   var rng = random.new(3)
   for _ in 0..200 {
     corners = random_polygon(edit rng, 4 + rng.below(16), grid)
+    for limit in limits { expect_rules(corners, limit) }
+  }
+}
+
+test "the rules hold for polygons with many straight corners" {
+  var rng = random.new(4)
+  for _ in 0..300 {
+    plain = random_polygon(edit rng, 3 + rng.below(4), 4)
+    corners = with_straight_corners(edit rng, plain)
+    for limit in limits { expect_rules(corners, limit) }
+  }
+}
+
+test "the rules hold for polygons that are nearly convex" {
+  var rng = random.new(5)
+  for _ in 0..200 {
+    corners = dented_bowl(edit rng, 6 + rng.below(10))
     for limit in limits { expect_rules(corners, limit) }
   }
 }

@@ -100,3 +100,47 @@ pub fn expect_tiling(points: [Point], pieces: [List<Int>]) {
     expect outer_sides.has((a, b)) or (sides.has((b, a)) and is_diagonal(points, a, b))
   }
 }
+
+// Tries every piece that could stand on each diagonal, with the best split of what's beyond it.
+pub fn fewest_pieces(points: [Point], limit: Int) -> Int {
+  var fewest = Map<(Int, Int), Int>()
+  for low in reverse 0..points.size - 1 {
+    fewest[(low, low + 1)] = 0
+    for high in low + 2..points.size {
+      if (low, high) == (0, points.size - 1) or is_diagonal(points, low, high) {
+        fewest[(low, high)] = fewest_with(points, limit, [low], high, fewest)
+          else panic("a triangle stands on every diagonal")
+      }
+    }
+  }
+
+  fewest.get((0, points.size - 1)) else panic("the whole polygon is tried last")
+}
+
+// The fewest pieces, if one of them starts with `path` and ends at `high`.
+fn fewest_with(
+  points: [Point],
+  limit: Int,
+  path: List<Int>,
+  high: Int,
+  fewest: Map<(Int, Int), Int>,
+) -> Int? {
+  if path.size > limit { return none }
+  if path is [.., a, b, c] and cross(points[a], points[b], points[c]) * area(points).sign() < 0 {
+    return none
+  }
+
+  end = path[path.size - 1]
+  if end == high {
+    return if is_convex(points, path) { 1 } else { none }
+  }
+
+  var counts = List<Int>()
+  for next in end + 1..=high {
+    beyond = fewest.get((end, next)) else continue
+    rest = fewest_with(points, limit, path + [next], high, fewest) else continue
+    counts.push(beyond + rest)
+  }
+
+  counts.min()
+}

@@ -43,3 +43,26 @@ pub fn all_polygons(width: Int, height: Int) -> List<List<Point>> {
 
   found
 }
+
+// Enlarges a polygon, adds up to three straight corners to each side, and starts it anywhere.
+pub fn with_straight_corners(edit rng: random.Rng, points: [Point]) -> List<Point> {
+  var corners = List<Point>()
+  for i, a in points {
+    b = model.corner(points, i + 1)
+    for step in 0..4 {
+      if step > 0 and rng.below(2) == 0 { continue }
+      corners.push(Point { x: a.x * 4 + (b.x - a.x) * step, y: a.y * 4 + (b.y - a.y) * step })
+    }
+  }
+
+  tail = corners.split_off(rng.below(corners.size))
+  tail + corners
+}
+
+// A bowl with shallow dents, in which most corners can see each other.
+pub fn dented_bowl(edit rng: random.Rng, size: Int) -> List<Point> {
+  List.filled_by(size, x => {
+    is_pushed_in = 0 < x < size - 1 and rng.below(3) == 0
+    Point { x, y: x * x + if is_pushed_in { rng.below(size - 2) } else { 0 } }
+  })
+}
