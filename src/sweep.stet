@@ -5,6 +5,7 @@
 // sides need no case of their own.
 
 import ./geometry { Point, segments_cross, turn }
+import ./sweep_line { SweepLine }
 
 // Why an outline isn't a simple polygon. Side i runs from corner i to the next corner.
 pub type NotSimple =
@@ -33,7 +34,7 @@ type Side { index: Int, left: Point, right: Point }
 pub fn sweep(points: [Point]) -> List<Stop> fails NotSimple {
   if points.size < 3 { fail :too_few_corners }
 
-  var line = List<Side>(), stops = List<Stop>()
+  var line = SweepLine<Side>.new(), stops = List<Stop>()
   for corner in left_to_right(points) { stops.push(pass_corner(edit line, points, corner)) }
   stops
 }
@@ -48,22 +49,22 @@ fn left_to_right(points: [Point]) -> List<Int> fails NotSimple {
 }
 
 // Moves the line past a corner. The line holds the sides that it crosses, from the bottom up.
-fn pass_corner(edit line: List<Side>, points: [Point], corner: Int) -> Stop fails NotSimple {
+fn pass_corner(edit line: SweepLine<Side>, points: [Point], corner: Int) -> Stop fails NotSimple {
   point = points[corner]
-  at = line.partition_point(side => turn(side.left, side.right, point) > 0)
-  while line.get(at) is some(side) and turn(side.left, side.right, point) == 0 {
+  line.seek(side => turn(side.left, side.right, point) > 0)
+  while line.above() is some(side) and turn(side.left, side.right, point) == 0 {
     if side.right != point { fail :corner_on_side(corner, side.index) }
-    line.remove(at)
+    line.remove_above()
   }
 
   // The first two sides to cross are neighbors on the line before they do, so it's enough to test
   // each pair that becomes neighbors.
-  below = line.get(at - 1)
-  above = line.get(at)
+  below = line.below()
+  above = line.above()
   var upper = above
   for side in starting_sides(points, corner) {
     refuse_crossing(side, upper)
-    line.insert(at, side)
+    line.insert_above(side)
     upper = side
   }
 

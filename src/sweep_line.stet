@@ -1,0 +1,45 @@
+// A list from the bottom up, with a cursor in the gap between two items. It's kept in blocks, so
+// that a change in the middle of a long one moves only a few items.
+
+// Only the last block can be empty, or have the cursor after its last item.
+pub type SweepLine<T: Plain> { blocks: List<List<T>>, block_size: Int, block: Int, index: Int }
+
+pub fn SweepLine.new(block_size: Int = 128) -> SweepLine<T> {
+  require block_size >= 1
+
+  SweepLine { blocks: [[]], block_size, block: 0, index: 0 }
+}
+
+// Moves the cursor to just above the items that pass the test, which have to be the lowest ones.
+pub fn SweepLine.seek(edit self, is_below: fn(T) -> Bool) {
+  @block = @blocks[..@blocks.size - 1].partition_point(items => is_below(items[items.size - 1]))
+  @index = @blocks[@block].partition_point(is_below)
+}
+
+pub fn SweepLine.above(self) -> T? { @blocks[@block].get(@index) }
+
+pub fn SweepLine.below(self) -> T? {
+  if @index > 0 { return @blocks[@block][@index - 1] }
+  (try @blocks.get(@block - 1)).last()
+}
+
+pub fn SweepLine.insert_above(edit self, item: T) {
+  @blocks[@block].insert(@index, item)
+  if @blocks[@block].size <= @block_size { return }
+
+  half = @blocks[@block].size / 2
+  upper = @blocks[@block].split_off(half)
+  @blocks.insert(@block + 1, upper)
+  if @index >= half {
+    @block += 1
+    @index -= half
+  }
+}
+
+pub fn SweepLine.remove_above(edit self) {
+  @blocks[@block].remove(@index)
+  if @index < @blocks[@block].size or @block == @blocks.size - 1 { return }
+
+  if @blocks[@block].is_empty() { @blocks.remove(@block) } else { @block += 1 }
+  @index = 0
+}
