@@ -1,35 +1,7 @@
 // Times one split of a large polygon. The arguments are SHAPE CORNERS MODE [LIMIT].
 
-import convex { CornerLimit, Mode, Point }
-import math { tau }
-import random
-
-type Shape = bowl | dented_bowl | star | comb | spiral
-
-fn corner_of(shape: Shape, index: Int, size: Int, edit rng: random.Rng) -> Point {
-  is_end = index == 0 or index == size - 1
-  match shape {
-    // Nearly all the corners see each other, which is the thorough mode's worst case.
-    :bowl => Point { x: index, y: index * index }
-    :dented_bowl => Point { x: index, y: index * index + if is_end { 0 } else { rng.below(3) } }
-
-    // A vertical line crosses nearly all the sides, which is the sweep's worst case.
-    :comb => Point { x: if is_end { 0 } else { 1 + index % 2 }, y: index }
-    :star => polar(1e9 * (1.0 + rng.float()), F64(index) / F64(size))
-
-    // It goes out along one wall and back along the other, with 16 corners to a turn.
-    :spiral => {
-      turns = F64(min(index, size - 1 - index)) / 16.0
-      polar(1e6 * (turns + if index < size / 2 { 1.0 } else { 1.5 }), turns)
-    }
-  }
-}
-
-fn polar(radius: F64, turns: F64) -> Point {
-  x = (radius * (turns * tau).cos()).to_int() else panic("a radius fits in an Int")
-  y = (radius * (turns * tau).sin()).to_int() else panic("a radius fits in an Int")
-  Point { x, y }
-}
+import convex { CornerLimit, Mode }
+import ./large_shapes { Shape }
 
 data Job { shape: Shape, size: Size, mode: Mode, limit: CornerLimit? }
 
@@ -50,8 +22,7 @@ fn main() -> u8 {
     return 2
   }
 
-  var rng = random.new(1)
-  corners = List.filled_by(job.size, index => corner_of(job.shape, index, job.size, edit rng))
+  corners = job.shape.corners(job.size)
   started = Clock.monotonic()
   answer = convex.split(corners, job.mode, job.limit)
   Console.print("{answer.pieces.size} pieces in {(Clock.monotonic() - started).ms()} ms")

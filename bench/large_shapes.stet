@@ -1,0 +1,37 @@
+// Polygons of any size, which are hard in different ways.
+
+import convex { Point }
+import math { tau }
+import random
+
+pub type Shape = bowl | dented_bowl | star | comb | spiral
+
+pub fn Shape.corners(self, size: Int) -> List<Point> {
+  var rng = random.new(1)
+  List.filled_by(size, index => corner_of(self, index, size, edit rng))
+}
+
+fn corner_of(shape: Shape, index: Int, size: Int, edit rng: random.Rng) -> Point {
+  is_end = index == 0 or index == size - 1
+  match shape {
+    // Nearly all the corners see each other, which is the thorough mode's worst case.
+    :bowl => Point { x: index, y: index * index }
+    :dented_bowl => Point { x: index, y: index * index + if is_end { 0 } else { rng.below(3) } }
+
+    // A vertical line crosses nearly all the sides, which is the sweep's worst case.
+    :comb => Point { x: if is_end { 0 } else { 1 + index % 2 }, y: index }
+    :star => polar(1e9 * (1.0 + rng.float()), F64(index) / F64(size))
+
+    // It goes out along one wall and back along the other, with 16 corners to a turn.
+    :spiral => {
+      turns = F64(min(index, size - 1 - index)) / 16.0
+      polar(1e6 * (turns + if index < size / 2 { 1.0 } else { 1.5 }), turns)
+    }
+  }
+}
+
+fn polar(radius: F64, turns: F64) -> Point {
+  x = (radius * (turns * tau).cos()).to_int() else panic("a radius fits in an Int")
+  y = (radius * (turns * tau).sin()).to_int() else panic("a radius fits in an Int")
+  Point { x, y }
+}
