@@ -9,6 +9,13 @@ test "a dart is cut at its dent" {
     == Partition { pieces: [[1, 2, 3], [0, 1, 3]], cuts: [Cut { from: 1, to: 3, pieces: (0, 1) }] }
 }
 
+test "the thorough mode finds the one cut that mends both dents of a bow tie" {
+  bow_tie = outline([(0, 0), (4, 1), (9, 0), (9, 4), (5, 3), (0, 4)])
+  expect split(bow_tie, :thorough).cuts == [Cut { from: 1, to: 4, pieces: (0, 1) }]
+  on_its_side = bow_tie.map(corner => Point { x: corner.y, y: corner.x })
+  expect split(on_its_side, :thorough).pieces == [[1, 2, 3, 4], [0, 1, 4, 5]]
+}
+
 test "a convex polygon within the limit comes back whole" {
   corners = each(hexagon, hexagon.reversed())
   limit: CornerLimit? = each(none, some(6), some(Int.max_value()))

@@ -15,6 +15,7 @@
 import ./geometry { is_between }
 import ./partition { Diagonal }
 import ./polygon { Polygon }
+import ./quick
 
 // The best split of a span. A side of the polygon is a span with no pieces.
 type Span {
@@ -33,7 +34,27 @@ type Chain {
   grown_from: Int?,  // An index among the chains that end at before_end.
 }
 
+// Keeps the quick mode's answer unless there's a better one.
 pub fn diagonals(polygon: Polygon, limit: Int) -> List<Diagonal> {
+  first_try = quick.diagonals(polygon, limit)
+  if first_try.size <= fewest_conceivable_cuts(polygon, limit) { return first_try }
+
+  best = search(polygon, limit)
+  if best.size < first_try.size { best } else { first_try }
+}
+
+// A cut mends two dents at most. The polygon holds size - 2 triangles, and a piece limit - 2.
+fn fewest_conceivable_cuts(polygon: Polygon, limit: Int) -> Int {
+  size = polygon.points.size
+  var dents = 0
+  for corner in 0..size {
+    if polygon.has_dent_at(corner) { dents += 1 }
+  }
+
+  max(dents.ceil_div(2), (size - 2).ceil_div(limit - 2) - 1)
+}
+
+fn search(polygon: Polygon, limit: Int) -> List<Diagonal> {
   size = polygon.points.size
   var spans_to = List.filled(size, List<Span>())
   for low in reverse 0..size - 1 { solve_spans_from(polygon, limit, low, edit spans_to) }

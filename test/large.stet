@@ -18,4 +18,7 @@ fn main() {
 
   // Any split makes 198 triangles' worth, and a piece of 8 corners holds 6 of them.
   expect_pieces(33, :bowl, 200, :thorough, limit: 8)
+
+  // The quick answer can't be beaten here, so there's no search.
+  expect_pieces(1, :bowl, 1_000_000, :thorough)
 }

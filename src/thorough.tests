@@ -1,0 +1,21 @@
+import random
+import /tests/model
+import /tests/shapes { all_polygons, dented_bowl, random_polygon, with_straight_corners }
+
+// A split often has no need of the search, so this tries it on every polygon.
+test "the search finds the fewest cuts, which are no fewer than the bound" {
+  limit = each(3, 4, 5, 6, 8, 100)
+  var rng = random.new(7), polygons = all_polygons(3, 3)
+  for _ in 0..200 {
+    plain = random_polygon(edit rng, 3 + rng.below(4), 4)
+    polygons.push(with_straight_corners(edit rng, plain))
+    polygons.push(random_polygon(edit rng, 16, 6))
+    polygons.push(dented_bowl(edit rng, 12))
+  }
+
+  for points in polygons {
+    fewest_cuts = model.fewest_pieces(points, limit) - 1
+    expect search(Polygon(points), limit).size == fewest_cuts
+    expect fewest_conceivable_cuts(Polygon(points), limit) <= fewest_cuts
+  }
+}
