@@ -2,6 +2,7 @@
 
 pub module
 
+import ./src/area { ring_area }
 import ./src/geometry
 import ./src/partition
 import ./src/polygon { Polygon }
@@ -25,6 +26,13 @@ pub type Mode = quick | thorough
 // repeated at the end.
 pub fn split(corners: [Point], mode: Mode, max_corners: CornerLimit? = none) -> Partition
     fails NotSimple {
+  spec whole = range_list(0, corners.size)
+
+  // The pieces' areas add up to exactly the polygon's.
+  claim if succeeds {
+    result.pieces.sum(piece => ring_area(corners, piece)) == ring_area(corners, whole)
+  }
+
   polygon = Polygon(corners)
   limit: Int = max_corners else corners.size
   diagonals = match mode {

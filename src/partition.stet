@@ -1,5 +1,8 @@
 // Turns the diagonals that a mode has chosen into pieces, and the cuts that join them.
 
+import ./area { ring_area, swept, swept_in_two_parts }
+import ./geometry { Point }
+
 // A diagonal that two pieces have as a side.
 pub data Cut {
   // Indexes of the polygon's corners, the lower one first.
@@ -23,10 +26,22 @@ pub data Diagonal { low: Int, high: Int } where 0 <= low < high
 
 // Cuts a polygon of `size` corners along diagonals that don't cross, given in any order.
 pub fn cut_along(size: Int, diagonals: [Diagonal]) -> Partition {
+  require size >= 3 and diagonals.all(diagonal => diagonal.high < size)
+
+  // Wherever the corners are, the pieces' areas add up to the polygon's.
+  claim every points: [Point] {
+    result.pieces.sum(piece => ring_area(points, piece)) == ring_area(points, range_list(0, size))
+  }
+
   // A diagonal cuts off the corners between its ends. Those nested inside it go first, so that it
   // cuts off a single piece.
   var pieces = List<List<Int>>(), rest: List<Int> = [0]
   for diagonal in diagonals.sorted_by(diagonal => (diagonal.high, -diagonal.low)) {
+    invariant rest.size > 0 and rest[0] == 0 and 0 <= rest[rest.size - 1] < size
+    invariant every points: [Point] {
+      pieces.sum(piece => ring_area(points, piece)) == area_skipped(points, rest)
+    }
+
     walk_to(edit rest, diagonal.high)
     pieces.push(cut_off(edit rest, diagonal.low))
   }
@@ -37,14 +52,42 @@ pub fn cut_along(size: Int, diagonals: [Diagonal]) -> Partition {
   Partition { pieces, cuts }
 }
 
+// The area between a path from corner 0 and the polygon's own sides, up to where the path ends.
+spec fn area_skipped(points: [Point], path: [Int]) -> Int {
+  end = path.last() else return 0
+  swept(points, range_list(0, end + 1)) - swept(points, path)
+}
+
 // Extends a path along the polygon's sides.
 fn walk_to(edit path: List<Int>, end: Int) {
-  for corner in path[path.size - 1]..end { path.push(corner + 1) }
+  require path.size > 0 and path[path.size - 1] >= 0
+
+  claim path.size > 0 and path[0] == (old path)[0]
+  claim path[path.size - 1] == max(end, (old path)[(old path).size - 1])
+  claim every points: [Point] { area_skipped(points, path) == area_skipped(points, old path) }
+
+  for corner in path[path.size - 1]..end {
+    invariant path.size > 0 and path[0] == (old path)[0] and path[path.size - 1] == corner
+    invariant every points: [Point] { area_skipped(points, path) == area_skipped(points, old path) }
+
+    path.push(corner + 1)
+  }
 }
 
 // Returns the path from `start` on, and leaves a shortcut between that part's ends in its place.
 fn cut_off(edit path: List<Int>, start: Int) -> List<Int> {
+  claim path.first() == (old path).first() and path.last() == (old path).last()
+  claim every points: [Point] {
+    swept(points, path) + ring_area(points, result) == swept(points, old path)
+  }
+
   at = path.find_last_where(corner => corner == start) else panic("two cuts cross")
+  prove every points: [Point] {
+    swept(points, path) == swept(points, path[..at + 1]) + swept(points, path[at..])
+  } by {
+    swept_in_two_parts(points, path, at)
+  }
+
   piece = path.split_off(at)
   path.extend([start, piece[piece.size - 1]])
   piece

@@ -1,0 +1,35 @@
+// The shoelace formula, in which the claims about area are written. All areas here are doubled, so
+// that they're whole numbers, and are negative for an outline that runs clockwise.
+
+import ./geometry { Point }
+
+// The area inside a ring of corners, given by their indexes.
+pub spec fn ring_area(points: [Point], ring: [Int]) -> Int {
+  if ring.is_empty() {
+    0
+  } else {
+    swept(points, ring) + wedge(points, ring[ring.size - 1], ring[0])
+  }
+}
+
+// The area that a line from the origin sweeps out as it follows a path.
+pub spec fn swept(points: [Point], path: [Int]) -> Int {
+  if path.size < 2 { return 0 }
+  swept(points, path[..path.size - 1]) + wedge(points, path[path.size - 2], path[path.size - 1])
+}
+
+pub spec fn wedge(points: [Point], from: Int, to: Int) -> Int {
+  x_times_y(points, from, to) - x_times_y(points, to, from)
+}
+
+spec fn x_times_y(points: [Point], i: Int, j: Int) -> Int {
+  opaque
+  if 0 <= i < points.size and 0 <= j < points.size { points[i].x * points[j].y } else { 0 }
+}
+
+pub proof fn swept_in_two_parts(points: [Point], path: [Int], at: Int) {
+  require 0 <= at < path.size
+  claim swept(points, path) == swept(points, path[..at + 1]) + swept(points, path[at..])
+
+  if at < path.size - 1 { swept_in_two_parts(points, path[..path.size - 1], at) }
+}
