@@ -3,7 +3,7 @@
 pub module
 
 import ./src/area { ring_area }
-import ./src/geometry
+import ./src/geometry { is_convex_ring }
 import ./src/partition
 import ./src/polygon { Polygon }
 import ./src/quick
@@ -33,6 +33,22 @@ pub fn split(corners: [Point], mode: Mode, max_corners: CornerLimit? = none) -> 
     result.pieces.sum(piece => ring_area(corners, piece)) == ring_area(corners, whole)
   }
 
+  // Every piece is convex and within the limit. These two rest on the check at the end.
+  claim if succeeds {
+    every piece in result.pieces { is_convex_ring(corners, piece) }
+  }
+
+  claim if succeeds and max_corners is some(most) {
+    every piece in result.pieces { piece.size <= most }
+  }
+
+  // A convex polygon within the limit comes back whole.
+  claim if succeeds
+      and is_convex_ring(corners, whole)
+      and not (max_corners is some(most) and most < corners.size) {
+    result.pieces == [whole] and result.cuts.is_empty()
+  }
+
   polygon = Polygon(corners)
   limit: Int = max_corners else corners.size
   diagonals = match mode {
@@ -47,4 +63,11 @@ pub fn split(corners: [Point], mode: Mode, max_corners: CornerLimit? = none) -> 
   }
 
   answer
+}
+
+pub proof fn thorough_is_never_worse(corners: [Point], max_corners: CornerLimit?) {
+  claim if split(corners, :quick, max_corners) returns quickly
+      and split(corners, :thorough, max_corners) returns thoroughly {
+    thoroughly.pieces.size <= quickly.pieces.size
+  }
 }

@@ -28,6 +28,11 @@ pub data Diagonal { low: Int, high: Int } where 0 <= low < high
 pub fn cut_along(size: Int, diagonals: [Diagonal]) -> Partition {
   require size >= 3 and diagonals.all(diagonal => diagonal.high < size)
 
+  claim result.pieces.size == diagonals.size + 1
+  claim if diagonals.is_empty() {
+    result.pieces == [range_list(0, size)] and result.cuts.is_empty()
+  }
+
   // Wherever the corners are, the pieces' areas add up to the polygon's.
   claim every points: [Point] {
     result.pieces.sum(piece => ring_area(points, piece)) == ring_area(points, range_list(0, size))
@@ -49,6 +54,7 @@ pub fn cut_along(size: Int, diagonals: [Diagonal]) -> Partition {
   walk_to(edit rest, size - 1)
   pieces.push(rest)
   cuts = cuts_between(size, pieces)
+  prove if cuts.first() is some(cut) { 0 < cut.pieces.1 < pieces.size }
   Partition { pieces, cuts }
 }
 
@@ -63,11 +69,13 @@ fn walk_to(edit path: List<Int>, end: Int) {
   require path.size > 0 and path[path.size - 1] >= 0
 
   claim path.size > 0 and path[0] == (old path)[0]
+  claim path == old path + range_list((old path)[(old path).size - 1] + 1, end + 1)
   claim path[path.size - 1] == max(end, (old path)[(old path).size - 1])
   claim every points: [Point] { area_skipped(points, path) == area_skipped(points, old path) }
 
   for corner in path[path.size - 1]..end {
     invariant path.size > 0 and path[0] == (old path)[0] and path[path.size - 1] == corner
+    invariant path == old path + range_list((old path)[(old path).size - 1] + 1, corner + 1)
     invariant every points: [Point] { area_skipped(points, path) == area_skipped(points, old path) }
 
     path.push(corner + 1)
@@ -96,9 +104,18 @@ fn cut_off(edit path: List<Int>, start: Int) -> List<Int> {
 // A piece's side that skips corners is a cut. Across it is the latest piece before this one that
 // starts where the side does.
 fn cuts_between(size: Int, pieces: [List<Int>]) -> List<Cut> {
+  claim every cut in result { 0 <= cut.pieces.0 < cut.pieces.1 < pieces.size }
+
   var cuts = List<Cut>(), latest_from: List<Int?> = List.filled(size, none)
   for index, piece in pieces {
+    invariant every cut in cuts { 0 <= cut.pieces.0 < cut.pieces.1 < pieces.size }
+    invariant every latest in latest_from {
+      if latest is some(earlier) { 0 <= earlier < index }
+    }
+
     for i in 1..piece.size {
+      invariant every cut in cuts { 0 <= cut.pieces.0 < cut.pieces.1 < pieces.size }
+
       (from, to) = (piece[i - 1], piece[i])
       if to == from + 1 { continue }
       across = latest_from[from] else panic("a piece was cut off wherever corners are skipped")

@@ -1,6 +1,6 @@
 // An outline that's known to be a simple polygon. Its corners are named by their indexes.
 
-import ./geometry { Point, Turn }
+import ./geometry { Point, Turn, bend, is_convex_ring }
 import ./sweep { NotSimple, Stop }
 
 pub type Polygon {
@@ -8,6 +8,7 @@ pub type Polygon {
   pub readonly stops: List<Stop>,
   pub readonly is_counterclockwise: Bool,
 }
+  claim any corner in 0..@points.size { @bend(range_list(0, @points.size), corner) > 0 }
 
 pub fn Polygon.new(points: [Point]) -> Polygon fails NotSimple {
   stops = sweep.sweep(points)
@@ -16,7 +17,11 @@ pub fn Polygon.new(points: [Point]) -> Polygon fails NotSimple {
   leftmost = stops[0].corner
   before = points[(leftmost - 1).floor_mod(points.size)]
   after = points[(leftmost + 1) % points.size]
-  Polygon { points, stops, is_counterclockwise: geometry.turn(before, points[leftmost], after) > 0 }
+  turn = geometry.turn(before, points[leftmost], after)
+  if turn == 0 { panic("the sweep refuses sides that overlap") }
+
+  prove bend(points, range_list(0, points.size), leftmost).sign() == turn
+  Polygon { points, stops, is_counterclockwise: turn > 0 }
 }
 
 pub fn Polygon.previous(self, corner: Int) -> Int { (corner - 1).floor_mod(@points.size) }
@@ -32,17 +37,32 @@ pub fn Polygon.turn(self, a: Int, b: Int, c: Int) -> Turn {
 pub fn Polygon.is_dent(self, a: Int, b: Int, c: Int) -> Bool { @turn(a, b, c) < 0 }
 
 pub fn Polygon.has_dent_at(self, corner: Int) -> Bool {
+  require 0 <= corner < @points.size
+  claim result == (@bend(range_list(0, @points.size), corner) < 0)
+
   @is_dent(@previous(corner), corner, @next(corner))
 }
 
+// How far a ring turns the way that the polygon runs, at its corner number i.
+spec fn Polygon.bend(self, ring: [Int], i: Int) -> Int {
+  if @is_counterclockwise { bend(@points, ring, i) } else { -bend(@points, ring, i) }
+}
+
 pub fn Polygon.is_convex(self) -> Bool {
+  claim if is_convex_ring(@points, range_list(0, @points.size)) { result }
+
   every corner in 0..@points.size { not @has_dent_at(corner) }
 }
 
 // Whether a piece that was cut from this polygon has no dent, and isn't flat.
 pub fn Polygon.is_convex_piece(self, piece: [Int]) -> Bool {
+  claim if result { is_convex_ring(@points, piece) }
+
   var is_flat = true
   for i, corner in piece {
+    invariant every j in 0..i { 0 <= piece[j] < @points.size and @bend(piece, j) >= 0 }
+    invariant is_flat or any j in 0..i { @bend(piece, j) > 0 }
+
     turn = @turn(piece[(i - 1).floor_mod(piece.size)], corner, piece[(i + 1) % piece.size])
     if turn < 0 { return false }
     if turn > 0 { is_flat = false }

@@ -10,6 +10,8 @@ type OpenPiece { after_low: Int, before_high: Int, size: Int }
 
 // Pieces only grow, so a cut that has to stay when it's tried has to stay for good.
 pub fn diagonals(polygon: Polygon, limit: Int) -> List<Diagonal> {
+  claim if polygon.points.size <= limit and polygon.is_convex() { result.is_empty() }
+
   if polygon.points.size <= limit and polygon.is_convex() { return [] }
 
   // In this order, the pieces across a triangle's two shorter spans of indexes are already made,

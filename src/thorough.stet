@@ -36,6 +36,8 @@ type Chain {
 
 // Keeps the quick mode's answer unless there's a better one.
 pub fn diagonals(polygon: Polygon, limit: Int) -> List<Diagonal> {
+  claim result.size <= quick.diagonals(polygon, limit).size
+
   first_try = quick.diagonals(polygon, limit)
   if first_try.size <= fewest_conceivable_cuts(polygon, limit) { return first_try }
 
