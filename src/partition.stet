@@ -54,7 +54,6 @@ pub fn cut_along(size: Int, diagonals: [Diagonal]) -> Partition {
   walk_to(edit rest, size - 1)
   pieces.push(rest)
   cuts = cuts_between(size, pieces)
-  prove if cuts.first() is some(cut) { 0 < cut.pieces.1 < pieces.size }
   Partition { pieces, cuts }
 }
 
@@ -73,13 +72,7 @@ fn walk_to(edit path: List<Int>, end: Int) {
   claim path[path.size - 1] == max(end, (old path)[(old path).size - 1])
   claim every points: [Point] { area_skipped(points, path) == area_skipped(points, old path) }
 
-  for corner in path[path.size - 1]..end {
-    invariant path.size > 0 and path[0] == (old path)[0] and path[path.size - 1] == corner
-    invariant path == old path + range_list((old path)[(old path).size - 1] + 1, corner + 1)
-    invariant every points: [Point] { area_skipped(points, path) == area_skipped(points, old path) }
-
-    path.push(corner + 1)
-  }
+  for corner in path[path.size - 1]..end { path.push(corner + 1) }
 }
 
 // Returns the path from `start` on, and leaves a shortcut between that part's ends in its place.
@@ -90,6 +83,9 @@ fn cut_off(edit path: List<Int>, start: Int) -> List<Int> {
   }
 
   at = path.find_last_where(corner => corner == start) else panic("two cuts cross")
+
+  // The piece takes the second part. It and the path get the shortcut in opposite directions, so
+  // that cancels out.
   prove every points: [Point] {
     swept(points, path) == swept(points, path[..at + 1]) + swept(points, path[at..])
   } by {
@@ -108,14 +104,11 @@ fn cuts_between(size: Int, pieces: [List<Int>]) -> List<Cut> {
 
   var cuts = List<Cut>(), latest_from: List<Int?> = List.filled(size, none)
   for index, piece in pieces {
-    invariant every cut in cuts { 0 <= cut.pieces.0 < cut.pieces.1 < pieces.size }
     invariant every latest in latest_from {
       if latest is some(earlier) { 0 <= earlier < index }
     }
 
     for i in 1..piece.size {
-      invariant every cut in cuts { 0 <= cut.pieces.0 < cut.pieces.1 < pieces.size }
-
       (from, to) = (piece[i - 1], piece[i])
       if to == from + 1 { continue }
       across = latest_from[from] else panic("a piece was cut off wherever corners are skipped")

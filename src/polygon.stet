@@ -8,6 +8,7 @@ pub type Polygon {
   pub readonly stops: List<Stop>,
   pub readonly is_counterclockwise: Bool,
 }
+  // Some corner turns the way that the polygon is said to run.
   claim any corner in 0..@points.size { @bend(range_list(0, @points.size), corner) > 0 }
 
 pub fn Polygon.new(points: [Point]) -> Polygon fails NotSimple {
