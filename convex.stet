@@ -19,7 +19,8 @@ pub type NotSimple = sweep.NotSimple
 pub type CornerLimit = Int where it >= 3
 
 // The quick mode suits any size, and leaves no cut that could be removed. The thorough mode finds
-// the fewest pieces, in a time that grows with about the cube of the number of corners.
+// the fewest pieces, and suits a few hundred corners, since its time grows with their cube or
+// worse.
 pub type Mode = quick | thorough
 
 // Splits the polygon that has these corners. They may run either way round, and the first isn't
