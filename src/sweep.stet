@@ -5,7 +5,7 @@
 // sides need no case of their own.
 
 import ./geometry { Point, segments_cross, turn }
-import ./sweep_line { SweepLine }
+import ./sweep_line { BlockSize, SweepLine }
 
 // Why an outline isn't a simple polygon. Side i runs from corner i to the next corner.
 pub type NotSimple =
@@ -30,11 +30,11 @@ pub data Stop { corner: Int, below: Int?, above: Int? }
 
 type Side { index: Int, left: Point, right: Point }
 
-// Returns a stop for each corner, from left to right.
-pub fn sweep(points: [Point]) -> List<Stop> fails NotSimple {
+// Returns a stop for each corner, from left to right. The block size only affects the speed.
+pub fn sweep(points: [Point], block_size: BlockSize = 128) -> List<Stop> fails NotSimple {
   if points.size < 3 { fail :too_few_corners }
 
-  var line = SweepLine<Side>.new(), stops = List<Stop>()
+  var line = SweepLine<Side>.new(block_size), stops = List<Stop>()
   for corner in left_to_right(points) { stops.push(pass_corner(edit line, points, corner)) }
   stops
 }

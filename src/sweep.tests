@@ -1,6 +1,6 @@
 import random
 import /tests/model
-import /tests/shapes { outline, random_point, random_polygon }
+import /tests/shapes { outline, ragged_comb, random_point, random_polygon }
 
 expect sweep([]) fails :too_few_corners
 expect sweep(outline([(0, 0), (1, 0)])) fails :too_few_corners
@@ -62,4 +62,43 @@ test "a simple polygon is judged rightly, before and after one of its corners mo
       expect is_judged_rightly(moved)
     }
   }
+}
+
+type Verdict = accepted(List<Stop>) | refused(NotSimple)
+
+fn verdict(points: [Point], block_size: BlockSize) -> Verdict {
+  :accepted(sweep(points, block_size) catch fault { return :refused(fault) })
+}
+
+test "the size of the line's blocks changes no stop and no refusal" {
+  block_size: BlockSize = each(1, 2, 3)
+  var rng = random.new(8)
+  for _ in 0..100 {
+    points = random_polygon(edit rng, 4 + rng.below(22), 9)
+    expect verdict(points, block_size) == verdict(points, 128)
+    for corner in 0..points.size {
+      var moved = copy points
+      moved[corner] = random_point(edit rng, 9)
+      expect verdict(moved, block_size) == verdict(moved, 128)
+    }
+  }
+}
+
+// A short move makes only a fault or two, so one that's missed isn't hidden by others.
+test "a comb that fills several blocks is judged rightly, whichever corner is nudged" {
+  facing = each(1, -1)
+  var rng = random.new(9), verdicts = List<Verdict>()
+  points = ragged_comb(edit rng, 200).map(point => Point { x: point.x * facing, y: point.y })
+  expect is_judged_rightly(points)
+  for corner, point in points {
+    var moved = copy points
+    moved[corner] = Point { x: point.x + rng.below(5) - 2, y: point.y + rng.below(5) - 2 }
+    expect is_judged_rightly(moved)
+    verdicts.push(verdict(moved, 128))
+  }
+
+  expect verdicts.any(seen => seen is :accepted(_))
+  expect verdicts.any(seen => seen is :refused(:repeated_corner(_, _)))
+  expect verdicts.any(seen => seen is :refused(:corner_on_side(_, _)))
+  expect verdicts.any(seen => seen is :refused(:crossing_sides(_, _)))
 }

@@ -1,12 +1,17 @@
 // A list from the bottom up, with a cursor in the gap between two items. It's kept in blocks, so
 // that a change in the middle of a long one moves only a few items.
 
+pub type BlockSize = Int where it >= 1
+
 // Only the last block can be empty, or have the cursor after its last item.
-pub type SweepLine<T: Plain> { blocks: List<List<T>>, block_size: Int, block: Int, index: Int }
+pub type SweepLine<T: Plain> {
+  blocks: List<List<T>>,
+  block_size: BlockSize,
+  block: Int,
+  index: Int,
+}
 
-pub fn SweepLine.new(block_size: Int = 128) -> SweepLine<T> {
-  require block_size >= 1
-
+pub fn SweepLine.new(block_size: BlockSize) -> SweepLine<T> {
   SweepLine { blocks: [[]], block_size, block: 0, index: 0 }
 }
 

@@ -66,3 +66,12 @@ pub fn dented_bowl(edit rng: random.Rng, size: Int) -> List<Point> {
     Point { x, y: x * x + if is_pushed_in { rng.below(size - 2) } else { 0 } }
   })
 }
+
+// A comb with teeth of random lengths, which point right. A vertical line through its middle
+// crosses every side but one.
+pub fn ragged_comb(edit rng: random.Rng, teeth: Int) -> List<Point> {
+  List.filled_by(2 * teeth + 1, y => {
+    is_end = y == 0 or y == 2 * teeth
+    Point { x: if is_end { 0 } else { 1 + y % 2 * 6 + rng.below(5) }, y }
+  })
+}
