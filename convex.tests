@@ -1,4 +1,5 @@
 import random
+import ./tests/audit
 import ./tests/model
 import ./tests/shapes { all_polygons, dented_bowl, outline, random_polygon, with_straight_corners }
 
@@ -44,6 +45,7 @@ expect CornerLimit.of(2) is none
 // Expects all that both modes promise.
 fn expect_sound(corners: [Point], limit: CornerLimit?, answer: Partition) {
   model.expect_tiling(corners, answer.pieces)
+  expect audit.find_flaw(corners, limit else corners.size, answer) is none
   expect answer.pieces.all(piece => piece.is_sorted())
   if limit is some(most) { expect answer.pieces.all(piece => piece.size <= most) }
 
