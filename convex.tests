@@ -73,6 +73,7 @@ fn expect_rules(corners: [Point], limit: CornerLimit?) {
   expect_sound(corners, limit, thoroughly)
   expect thoroughly.pieces.size <= quickly.pieces.size
   expect thoroughly.pieces.size == model.fewest_pieces(corners, limit else Int.max_value())
+  expect thoroughly.pieces.size == model.fewest_pieces_by_table(corners, limit)
 }
 
 test "the rules hold for every polygon on a 3 by 3 grid" {
@@ -104,6 +105,30 @@ test "the rules hold for polygons that are nearly convex" {
   for _ in 0..200 {
     corners = dented_bowl(edit rng, 6 + rng.below(10))
     for limit in limits { expect_rules(corners, limit) }
+  }
+}
+
+type Outline = low_cave | high_cave | bowls | winding | straight_cornered
+
+test "the rules hold for polygons of some 300 corners" {
+  set_time_limit(120s)
+  var rng = random.new(10)
+  corners = match each(Outline.all) {
+    :low_cave => shapes.cave(edit rng, 300, 2)
+    :high_cave => shapes.cave(edit rng, 300, 30)
+    :bowls => shapes.row_of_bowls(edit rng, 12, 25)
+    :winding => shapes.untangled(edit rng, 300)
+    :straight_cornered => {
+      plain = shapes.untangled(edit rng, 120)
+      with_straight_corners(edit rng, plain)
+    }
+  }
+
+  for limit in limits {
+    thoroughly = split(corners, :thorough, limit)
+    expect_sound(corners, limit, split(corners, :quick, limit))
+    expect_sound(corners, limit, thoroughly)
+    expect thoroughly.pieces.size == model.fewest_pieces_by_table(corners, limit)
   }
 }
 

@@ -144,3 +144,46 @@ fn fewest_with(
 
   counts.min()
 }
+
+// The same count in polynomial time, for hundreds of corners. A piece is a ring of sides and
+// diagonals with no dent. Two unfinished ones are only compared if they have the same first side,
+// last side and size, so this takes none of the thorough mode's shortcuts.
+pub fn fewest_pieces_by_table(points: [Point], limit: Int?) -> Int {
+  size = points.size
+  winding = area(points).sign()
+  reach = List.filled_by(size, from => corners_in_reach(points, from))
+  var fewest = List.filled(size, List.filled(size, size))
+  for low in reverse 0..size - 1 {
+    fewest[low][low + 1] = 0
+    for second in reach[low] {
+      var paths_to = List.filled(size, Map<(Int, Int), Int>())
+      paths_to[second][(low, 2)] = fewest[low][second]
+      for end in second..size {
+        for (before, corners), pieces in copy paths_to[end] {
+          if cross(points[end], points[low], points[second]) * winding < 0 { continue }
+          if cross(points[before], points[end], points[low]) * winding < 0 { continue }
+          if end != second and reach[low].has(end) {
+            fewest[low][end] = min(fewest[low][end], pieces + 1)
+          }
+
+          if limit == corners { continue }
+          for next in reach[end] {
+            if cross(points[before], points[end], points[next]) * winding < 0 { continue }
+            counted = if limit is none { corners } else { corners + 1 }
+            edit best = paths_to[next].get_or_insert((end, counted), size)
+            best = min(best, pieces + fewest[end][next])
+          }
+        }
+      }
+    }
+  }
+
+  fewest[0][size - 1]
+}
+
+// The later corners that a side or a diagonal leads to.
+fn corners_in_reach(points: [Point], from: Int) -> List<Int> {
+  List.filled_by(points.size - from - 1, i => from + 1 + i).filter(to => {
+    to == from + 1 or (to + 1) % points.size == from or is_diagonal(points, from, to)
+  })
+}

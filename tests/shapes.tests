@@ -75,3 +75,40 @@ pub fn ragged_comb(edit rng: random.Rng, teeth: Int) -> List<Point> {
     Point { x: if is_end { 0 } else { 1 + y % 2 * 6 + rng.below(5) }, y }
   })
 }
+
+// A cave with a rough floor and roof. If it's low, many corners line up.
+pub fn cave(edit rng: random.Rng, size: Int, height: Int) -> List<Point> {
+  floor = List.filled_by(size / 2, x => Point { x, y: -1 - rng.below(height) })
+  roof = List.filled_by(size / 2, x => Point { x, y: rng.below(height) })
+  floor + roof.reversed()
+}
+
+// A row of dented bowls under one lid, which makes for large pieces.
+pub fn row_of_bowls(edit rng: random.Rng, bowls: Int, bowl_size: Int) -> List<Point> {
+  var corners = List<Point>()
+  for bowl in 0..bowls {
+    for corner in dented_bowl(edit rng, bowl_size) {
+      corners.push(Point { x: bowl * bowl_size + corner.x, y: corner.y - corner.x * bowl_size })
+    }
+  }
+
+  corners + [Point { x: bowls * bowl_size, y: 1 }, Point { x: 0, y: 1 }]
+}
+
+// A winding polygon, made by reversing stretches of a random outline until no two sides cross. The
+// grid is so fine that no corners line up.
+pub fn untangled(edit rng: random.Rng, size: Int) -> List<Point> {
+  var points = List.filled_by(size, _ => random_point(edit rng, 100_000_000)), is_tangled = true
+  while is_tangled {
+    is_tangled = false
+    for i in 0..size {
+      for j in i + 2..size {
+        if (j + 1) % size == i or not model.sides_meet(points, i, j) { continue }
+        points[i + 1..=j].reverse()
+        is_tangled = true
+      }
+    }
+  }
+
+  points
+}
