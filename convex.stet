@@ -3,7 +3,7 @@
 pub module
 
 import ./src/area { ring_area }
-import ./src/geometry { is_convex_ring }
+import ./src/geometry { are_distinct, is_convex_ring }
 import ./src/partition
 import ./src/polygon { Polygon }
 import ./src/quick
@@ -28,6 +28,12 @@ pub type Mode = quick | thorough
 pub fn split(corners: [Point], mode: Mode, max_corners: CornerLimit? = none) -> Partition
     fails NotSimple {
   spec whole = range_list(0, corners.size)
+
+  // An outline is only refused for a fault that it has, so a simple polygon never is.
+  claim if fails fault { sweep.has_fault(corners, fault) }
+
+  // Two kinds of fault are always found.
+  claim if corners.size < 3 or not are_distinct(corners) { fails }
 
   // The pieces' areas add up to exactly the polygon's.
   claim if succeeds {

@@ -1,6 +1,6 @@
 // An outline that's known to be a simple polygon. Its corners are named by their indexes.
 
-import ./geometry { Point, Turn, bend, is_convex_ring }
+import ./geometry { Point, Turn, are_distinct, bend, is_convex_ring }
 import ./sweep { NotSimple, Stop }
 
 pub type Polygon {
@@ -8,10 +8,15 @@ pub type Polygon {
   pub readonly stops: List<Stop>,
   pub readonly is_counterclockwise: Bool,
 }
+  claim @points.size >= 3 and are_distinct(@points)
+  claim every stop in @stops { stop.is_within(@points.size) }
   // Some corner turns the way that the polygon is said to run.
   claim any corner in 0..@points.size { @bend(range_list(0, @points.size), corner) > 0 }
 
 pub fn Polygon.new(points: [Point]) -> Polygon fails NotSimple {
+  claim if succeeds { result.points == points }
+  claim if fails fault { sweep.has_fault(points, fault) }
+
   stops = sweep.sweep(points)
 
   // The leftmost corner can't be a dent or straight, so it turns the way that the polygon runs.

@@ -3,15 +3,31 @@
 
 pub type BlockSize = Int where it >= 1
 
-// Only the last block can be empty, or have the cursor after its last item.
 pub type SweepLine<T: Plain> {
   blocks: List<List<T>>,
   block_size: BlockSize,
   block: Int,
   index: Int,
 }
+  claim 0 <= @block < @blocks.size and 0 <= @index <= @blocks[@block].size
+  // Only the last block can be empty.
+  claim every block in 0..@blocks.size - 1 { @blocks[block].size > 0 }
+
+pub spec fn SweepLine.holds(self, item: T) -> Bool {
+  any items in @blocks {
+    any other in items { identical(other, item) }
+  }
+}
+
+pub spec fn SweepLine.count(self) -> Int {
+  claim result >= 0
+
+  @blocks.sum(items => items.size)
+}
 
 pub fn SweepLine.new(block_size: BlockSize) -> SweepLine<T> {
+  claim every item: T { not result.holds(item) }
+
   SweepLine { blocks: [[]], block_size, block: 0, index: 0 }
 }
 
@@ -21,14 +37,24 @@ pub fn SweepLine.seek(edit self, is_below: fn(T) -> Bool) {
   @index = @blocks[@block].partition_point(is_below)
 }
 
-pub fn SweepLine.above(self) -> T? { @blocks[@block].get(@index) }
+pub fn SweepLine.above(self) -> T? {
+  claim if result is some(item) { @holds(item) }
+
+  @blocks[@block].get(@index)
+}
 
 pub fn SweepLine.below(self) -> T? {
+  claim if result is some(item) { @holds(item) }
+
   if @index > 0 { return @blocks[@block][@index - 1] }
   (try @blocks.get(@block - 1)).last()
 }
 
 pub fn SweepLine.insert_above(edit self, item: T) {
+  claim every other: T {
+    if @holds(other) { identical(other, item) or (old self).holds(other) }
+  }
+
   @blocks[@block].insert(@index, item)
   if @blocks[@block].size <= @block_size { return }
 
@@ -42,6 +68,13 @@ pub fn SweepLine.insert_above(edit self, item: T) {
 }
 
 pub fn SweepLine.remove_above(edit self) {
+  proved require @above() is not none
+
+  claim @count() == (old self).count() - 1
+  claim every item: T {
+    if @holds(item) { (old self).holds(item) }
+  }
+
   @blocks[@block].remove(@index)
   if @index < @blocks[@block].size or @block == @blocks.size - 1 { return }
 
