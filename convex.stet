@@ -2,8 +2,10 @@
 
 pub module
 
+import ./src/arc
 import ./src/area { ring_area }
-import ./src/geometry { are_distinct, is_convex_ring }
+import ./src/geometry { are_distinct }
+import ./src/outline { Outline, has_area }
 import ./src/partition
 import ./src/polygon { Polygon }
 import ./src/quick
@@ -28,6 +30,7 @@ pub type Mode = quick | thorough
 pub fn split(corners: [Point], mode: Mode, max_corners: CornerLimit? = none) -> Partition
     fails NotSimple {
   spec whole = range_list(0, corners.size)
+  spec shape = Outline { points: corners, is_counterclockwise: ring_area(corners, whole) > 0 }
 
   // An outline is only refused for a fault that it has, so a simple polygon never is.
   claim if fails fault { sweep.has_fault(corners, fault) }
@@ -35,14 +38,18 @@ pub fn split(corners: [Point], mode: Mode, max_corners: CornerLimit? = none) -> 
   // Two kinds of fault are always found.
   claim if corners.size < 3 or not are_distinct(corners) { fails }
 
-  // The pieces' areas add up to exactly the polygon's.
+  // The pieces' areas add up to exactly the polygon's. Each is positive, so none cancels another.
   claim if succeeds {
     result.pieces.sum(piece => ring_area(corners, piece)) == ring_area(corners, whole)
   }
 
+  claim if succeeds {
+    every piece in result.pieces { shape.area_of(piece) > 0 }
+  }
+
   // Every piece is convex and within the limit. These two rest on the check at the end.
   claim if succeeds {
-    every piece in result.pieces { is_convex_ring(corners, piece) }
+    every piece in result.pieces { shape.is_convex(piece) }
   }
 
   claim if succeeds and max_corners is some(most) {
@@ -51,7 +58,7 @@ pub fn split(corners: [Point], mode: Mode, max_corners: CornerLimit? = none) -> 
 
   // A convex polygon within the limit comes back whole.
   claim if succeeds
-      and is_convex_ring(corners, whole)
+      and shape.is_convex(whole)
       and not (max_corners is some(most) and most < corners.size) {
     result.pieces == [whole] and result.cuts.is_empty()
   }
@@ -65,10 +72,16 @@ pub fn split(corners: [Point], mode: Mode, max_corners: CornerLimit? = none) -> 
 
   // The searches aren't proved, and a bad piece would only show as an odd collision, far from here.
   answer = partition.cut_along(corners.size, diagonals)
-  if not answer.pieces.all(piece => piece.size <= limit and polygon.is_convex_piece(piece)) {
+  if not answer.pieces.all(piece => piece.size <= limit and arc.is_convex_piece(polygon, piece)) {
     panic("a piece isn't convex, or has too many corners")
   }
 
+  // The pieces all run the way that `polygon` says, so the area that they add up to does too.
+  prove every piece in answer.pieces { polygon.outline().area_of(piece) > 0 } by {
+    has_area(polygon.outline(), piece)
+  }
+
+  prove polygon.outline() == shape
   answer
 }
 

@@ -108,12 +108,12 @@ test "the rules hold for polygons that are nearly convex" {
   }
 }
 
-type Outline = low_cave | high_cave | bowls | winding | straight_cornered
+type LargeShape = low_cave | high_cave | bowls | winding | straight_cornered
 
 test "the rules hold for polygons of some 300 corners" {
   set_time_limit(120s)
   var rng = random.new(10)
-  corners = match each(Outline.all) {
+  corners = match each(LargeShape.all) {
     :low_cave => shapes.cave(edit rng, 300, 2)
     :high_cave => shapes.cave(edit rng, 300, 30)
     :bowls => shapes.row_of_bowls(edit rng, 12, 25)

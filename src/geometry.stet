@@ -14,31 +14,6 @@ pub spec fn triangle_area(a: Point, b: Point, c: Point) -> Int {
   (b.x - a.x) * (c.y - a.y) - (b.y - a.y) * (c.x - a.x)
 }
 
-// Is positive if a ring of indexes turns left at its corner number i, and negative if it turns
-// right.
-pub spec fn bend(points: [Point], ring: [Int], i: Int) -> Int {
-  before = if i == 0 { ring.size - 1 } else { i - 1 }
-  after = if i == ring.size - 1 { 0 } else { i + 1 }
-  triangle_area(
-    corner_of(points, ring, before),
-    corner_of(points, ring, i),
-    corner_of(points, ring, after),
-  )
-}
-
-// A spec needs a value for every input. is_convex_ring rules out the indexes that get the origin.
-spec fn corner_of(points: [Point], ring: [Int], i: Int) -> Point {
-  points.get(ring.get(i) else -1) else Point { x: 0, y: 0 }
-}
-
-// The ring turns left somewhere or right somewhere, but not both. So it has no dent, and isn't
-// flat.
-pub spec fn is_convex_ring(points: [Point], ring: [Int]) -> Bool {
-  (every corner in ring { 0 <= corner < points.size })
-    and (any i in 0..ring.size { bend(points, ring, i) > 0 })
-      != (any i in 0..ring.size { bend(points, ring, i) < 0 })
-}
-
 // Says which way the path from a through b to c turns.
 pub fn turn(a: Point, b: Point, c: Point) -> Turn {
   claim (result > 0) == (triangle_area(a, b, c) > 0)

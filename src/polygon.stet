@@ -1,6 +1,7 @@
 // An outline that's known to be a simple polygon. Its corners are named by their indexes.
 
-import ./geometry { Point, Turn, are_distinct, bend, is_convex_ring }
+import ./geometry { Point, Turn, are_distinct }
+import ./outline { Outline }
 import ./sweep { NotSimple, Stop }
 
 pub type Polygon {
@@ -10,8 +11,19 @@ pub type Polygon {
 }
   claim @points.size >= 3 and are_distinct(@points)
   claim every stop in @stops { stop.is_within(@points.size) }
-  // Some corner turns the way that the polygon is said to run.
-  claim any corner in 0..@points.size { @bend(range_list(0, @points.size), corner) > 0 }
+
+pub spec fn Polygon.outline(self) -> Outline {
+  Outline { points: @points, is_counterclockwise: @is_counterclockwise }
+}
+
+// The ring is convex, and within the limit.
+pub spec fn Polygon.is_piece(self, ring: [Int], limit: Int) -> Bool {
+  @outline().is_convex(ring) and ring.size <= limit
+}
+
+pub spec fn Polygon.is_one_piece(self, limit: Int) -> Bool {
+  @is_piece(range_list(0, @points.size), limit)
+}
 
 pub fn Polygon.new(points: [Point]) -> Polygon fails NotSimple {
   claim if succeeds { result.points == points }
@@ -24,9 +36,6 @@ pub fn Polygon.new(points: [Point]) -> Polygon fails NotSimple {
   before = points[(leftmost - 1).floor_mod(points.size)]
   after = points[(leftmost + 1) % points.size]
   turn = geometry.turn(before, points[leftmost], after)
-  if turn == 0 { panic("the sweep refuses sides that overlap") }
-
-  prove bend(points, range_list(0, points.size), leftmost).sign() == turn
   Polygon { points, stops, is_counterclockwise: turn > 0 }
 }
 
@@ -36,6 +45,9 @@ pub fn Polygon.next(self, corner: Int) -> Int { (corner + 1) % @points.size }
 // Is positive if the path through three corners turns the way that the polygon runs, and negative
 // if it has a dent at b.
 pub fn Polygon.turn(self, a: Int, b: Int, c: Int) -> Turn {
+  claim (result > 0) == (@outline().bend(a, b, c) > 0)
+  claim (result < 0) == (@outline().bend(a, b, c) < 0)
+
   leftward = geometry.turn(@points[a], @points[b], @points[c])
   if @is_counterclockwise { leftward } else { -leftward }
 }
@@ -44,35 +56,25 @@ pub fn Polygon.is_dent(self, a: Int, b: Int, c: Int) -> Bool { @turn(a, b, c) < 
 
 pub fn Polygon.has_dent_at(self, corner: Int) -> Bool {
   require 0 <= corner < @points.size
-  claim result == (@bend(range_list(0, @points.size), corner) < 0)
 
   @is_dent(@previous(corner), corner, @next(corner))
 }
 
-// How far a ring turns the way that the polygon runs, at its corner number i.
-spec fn Polygon.bend(self, ring: [Int], i: Int) -> Int {
-  if @is_counterclockwise { bend(@points, ring, i) } else { -bend(@points, ring, i) }
-}
-
 pub fn Polygon.is_convex(self) -> Bool {
-  claim if is_convex_ring(@points, range_list(0, @points.size)) { result }
+  claim if @outline().is_convex(range_list(0, @points.size)) { result }
 
-  every corner in 0..@points.size { not @has_dent_at(corner) }
-}
-
-// Whether a piece that was cut from this polygon has no dent, and isn't flat.
-pub fn Polygon.is_convex_piece(self, piece: [Int]) -> Bool {
-  claim if result { is_convex_ring(@points, piece) }
-
-  var is_flat = true
-  for i, corner in piece {
-    invariant every j in 0..i { 0 <= piece[j] < @points.size and @bend(piece, j) >= 0 }
-    invariant is_flat or any j in 0..i { @bend(piece, j) > 0 }
-
-    turn = @turn(piece[(i - 1).floor_mod(piece.size)], corner, piece[(i + 1) % piece.size])
-    if turn < 0 { return false }
-    if turn > 0 { is_flat = false }
+  prove if @outline().is_convex(range_list(0, @points.size)) {
+    every corner in 0..@points.size { not @has_dent_at(corner) }
+  } by {
+    whole = range_list(0, @points.size)
+    prove @outline().never_turns_back(whole)
+    prove every corner in 0..@points.size { not @has_dent_at(corner) } by {
+      before = if corner == 0 { @points.size - 1 } else { corner - 1 }
+      after = if corner == @points.size - 1 { 0 } else { corner + 1 }
+      prove before == @previous(corner) and after == @next(corner)
+      prove @outline().bend(whole[before], whole[corner], whole[after]) >= 0
+    }
   }
 
-  not is_flat
+  every corner in 0..@points.size { not @has_dent_at(corner) }
 }

@@ -10,7 +10,7 @@ type OpenPiece { after_low: Int, before_high: Int, size: Int }
 
 // Pieces only grow, so a cut that has to stay when it's tried has to stay for good.
 pub fn diagonals(polygon: Polygon, limit: Int) -> List<Diagonal> {
-  claim if polygon.points.size <= limit and polygon.is_convex() { result.is_empty() }
+  claim if polygon.is_one_piece(limit) { result.is_empty() }
 
   if polygon.points.size <= limit and polygon.is_convex() { return [] }
 

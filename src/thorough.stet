@@ -12,7 +12,7 @@
 // way, and whose outlines add up to a simple polygon's, can't overlap or stick out. So a span whose
 // diagonal leaves the polygon may be solved, but can never be part of the answer.
 
-import ./geometry { is_between }
+import ./arc { Arc }
 import ./partition { Diagonal }
 import ./polygon { Polygon }
 import ./quick
@@ -24,19 +24,27 @@ type Span {
   cuts: List<Diagonal>,  // Only those in its chain. The rest are in the spans that they cut off.
 }
 
-// A path that a side back to its start would close into a convex piece, unless it's still flat.
 type Chain {
-  after_start: Int,
-  before_end: Int,
-  is_flat: Bool,
+  arc: Arc,
   room: Int,         // How many more corners it can take.
   pieces: Int,       // How many pieces its sides cut off.
   grown_from: Int?,  // An index among the chains that end at before_end.
 }
 
+spec fn are_spans(spans_to: [List<Span>]) -> Bool {
+  every high, spans in spans_to {
+    every span in spans { 0 <= span.low < high }
+  }
+}
+
+spec fn are_chains(polygon: Polygon, low: Int, end: Int, chains: [Chain]) -> Bool {
+  every chain in chains { chain.arc.runs(polygon.outline(), low, end) }
+}
+
 // Keeps the quick mode's answer unless there's a better one.
 pub fn diagonals(polygon: Polygon, limit: Int) -> List<Diagonal> {
   claim result.size <= quick.diagonals(polygon, limit).size
+  claim if polygon.is_one_piece(limit) { result.is_empty() }
 
   first_try = quick.diagonals(polygon, limit)
   if first_try.size <= fewest_conceivable_cuts(polygon, limit) { return first_try }
@@ -59,7 +67,11 @@ fn fewest_conceivable_cuts(polygon: Polygon, limit: Int) -> Int {
 fn search(polygon: Polygon, limit: Int) -> List<Diagonal> {
   size = polygon.points.size
   var spans_to = List.filled(size, List<Span>())
-  for low in reverse 0..size - 1 { solve_spans_from(polygon, limit, low, edit spans_to) }
+  for low in reverse 0..size - 1 {
+    invariant spans_to.size == size and are_spans(spans_to)
+
+    solve_spans_from(polygon, limit, low, edit spans_to)
+  }
 
   var chosen = List<Diagonal>(), pending: List<Diagonal> = [Diagonal { low: 0, high: size - 1 }]
   while pending.pop() is some(diagonal) {
@@ -74,22 +86,26 @@ fn search(polygon: Polygon, limit: Int) -> List<Diagonal> {
 
 // Adds the spans that start at `low`, given those that start later.
 fn solve_spans_from(polygon: Polygon, limit: Int, low: Int, edit spans_to: List<List<Span>>) {
+  proved require 0 <= low and spans_to.size == polygon.points.size and are_spans(spans_to)
+  claim spans_to.size == polygon.points.size and are_spans(spans_to)
+
   size = polygon.points.size
   var chains_to = List.filled(size, List<Chain>())
   for high in low + 1..size {
+    invariant spans_to.size == size and are_spans(spans_to)
+    invariant every end, chains in chains_to { are_chains(polygon, low, end, chains) }
+
     chains_to[high] = best_chains(polygon, low, high, spans_to[high], chains_to)
     span = if high == low + 1 {
       Span { low, pieces: 0, cuts: [] }
     } else {
-      chain = chains_to[high].first_where(chain => not chain.is_flat) else continue
+      chain = chains_to[high].first_where(chain => not chain.arc.is_flat) else continue
       Span { low, pieces: chain.pieces + 1, cuts: cuts_in(chain, high, chains_to) }
     }
 
     // The span's diagonal can also be the first side of another piece.
     chains_to[high].push(Chain {
-      after_start: high,
-      before_end: low,
-      is_flat: true,
+      arc: Arc.of_one_side(low, high),
       room: limit - 2,
       pieces: span.pieces,
       grown_from: none,
@@ -108,6 +124,10 @@ fn best_chains(
   last_spans: [Span],
   chains_to: [List<Chain>],
 ) -> List<Chain> {
+  proved require high < polygon.points.size and every span in last_spans { span.low < high }
+  proved require every end, chains in chains_to { are_chains(polygon, low, end, chains) }
+  claim are_chains(polygon, low, high, result)
+
   // Room for more corners than are left is no advantage, and counting it would keep more chains.
   corners_left = polygon.points.size - 1 - high
   var best = List<Chain>()
@@ -116,12 +136,11 @@ fn best_chains(
     for index, chain in chains_to[end] {
       pieces = chain.pieces + span.pieces
       if best.first() is some(rival) and rival.pieces < pieces { continue }
-      if not can_grow(polygon, chain, low, end, high) { continue }
+      if chain.room == 0 { continue }
+      arc = chain.arc.grown(polygon, low, end, high) else continue
 
       keep_if_useful(edit best, Chain {
-        after_start: chain.after_start,
-        before_end: end,
-        is_flat: chain.is_flat and polygon.turn(low, end, high) == 0,
+        arc,
         room: min(chain.room - 1, corners_left),
         pieces,
         grown_from: index,
@@ -130,21 +149,6 @@ fn best_chains(
   }
 
   best
-}
-
-// Whether a chain from start to end is still a chain with one more corner.
-fn can_grow(polygon: Polygon, chain: Chain, start: Int, end: Int, corner: Int) -> Bool {
-  if chain.room == 0 { return false }
-
-  points = polygon.points
-  match polygon.turn(start, end, corner) {
-    // In line with both ends, a flat chain has to go straight on, and any other has to head home.
-    0 if chain.is_flat => is_between(points[start], points[end], points[corner])
-    0 => is_between(points[end], points[corner], points[start])
-    1 => not polygon.is_dent(chain.before_end, end, corner)
-      and not polygon.is_dent(corner, start, chain.after_start)
-    else => false
-  }
 }
 
 fn keep_if_useful(edit chains: List<Chain>, chain: Chain) {
@@ -157,16 +161,21 @@ fn keep_if_useful(edit chains: List<Chain>, chain: Chain) {
 // indexes, so those say which chain makes the narrower angle, and has more scope to grow.
 fn Chain.is_as_good_as(self, other: Chain) -> Bool {
   if @pieces != other.pieces { return @pieces < other.pieces }
-  @room >= other.room and @after_start >= other.after_start and @before_end <= other.before_end
+  @room >= other.room
+    and @arc.after_start >= other.arc.after_start
+    and @arc.before_end <= other.arc.before_end
 }
 
 // Returns the sides of a chain that aren't sides of the polygon.
 fn cuts_in(whole: Chain, whole_end: Int, chains_to: [List<Chain>]) -> List<Diagonal> {
   var cuts = List<Diagonal>(), chain = whole, end = whole_end
   loop {
-    if end > chain.before_end + 1 { cuts.push(Diagonal { low: chain.before_end, high: end }) }
+    if end > chain.arc.before_end + 1 {
+      cuts.push(Diagonal { low: chain.arc.before_end, high: end })
+    }
+
     index = chain.grown_from else return cuts
-    end = chain.before_end
+    end = chain.arc.before_end
     chain = chains_to[end][index]
   }
 }
