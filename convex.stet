@@ -65,13 +65,13 @@ pub fn split(corners: [Point], mode: Mode, max_corners: CornerLimit? = none) -> 
 
   polygon = Polygon(corners)
   limit: Int = max_corners else corners.size
-  diagonals = match mode {
-    :quick => quick.diagonals(polygon, limit)
-    :thorough => thorough.diagonals(polygon, limit)
+  bases = match mode {
+    :quick => quick.bases(polygon, limit)
+    :thorough => thorough.bases(polygon, limit)
   }
 
   // The searches aren't proved, and a bad piece would only show as an odd collision, far from here.
-  answer = partition.cut_along(corners.size, diagonals)
+  answer = partition.cut_along(corners.size, bases)
   if not answer.pieces.all(piece => piece.size <= limit and arc.is_convex_piece(polygon, piece)) {
     panic("a piece isn't convex, or has too many corners")
   }

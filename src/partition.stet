@@ -1,7 +1,8 @@
-// Turns the diagonals that a mode has chosen into pieces, and the cuts that join them.
+// Turns the bases that a mode has chosen into pieces, and the cuts that join them.
 
 import ./area { ring_area, swept, swept_in_two_parts }
 import ./geometry { Point }
+import ./plan { Base }
 
 // A diagonal that two pieces have as a side.
 pub data Cut {
@@ -22,14 +23,12 @@ pub data Partition {
   cuts: List<Cut>,
 }
 
-pub data Diagonal { low: Int, high: Int } where 0 <= low < high
+// Cuts a polygon of `size` corners into the pieces that have these bases, given in any order.
+pub fn cut_along(size: Int, bases: [Base]) -> Partition {
+  require size >= 3 and bases.size > 0 and bases.all(base => 0 <= base.low < base.high < size)
 
-// Cuts a polygon of `size` corners along diagonals that don't cross, given in any order.
-pub fn cut_along(size: Int, diagonals: [Diagonal]) -> Partition {
-  require size >= 3 and diagonals.all(diagonal => diagonal.high < size)
-
-  claim result.pieces.size == diagonals.size + 1
-  claim if diagonals.is_empty() {
+  claim result.pieces.size == bases.size
+  claim if bases.size == 1 {
     result.pieces == [range_list(0, size)] and result.cuts.is_empty()
   }
 
@@ -38,17 +37,18 @@ pub fn cut_along(size: Int, diagonals: [Diagonal]) -> Partition {
     result.pieces.sum(piece => ring_area(points, piece)) == ring_area(points, range_list(0, size))
   }
 
-  // A diagonal cuts off the corners between its ends. Those nested inside it go first, so that it
+  // A base cuts off the corners between its ends. Those nested inside it go first, so that it
   // cuts off a single piece.
+  in_order = bases.sorted_by(base => (base.high, -base.low))
   var pieces = List<List<Int>>(), rest: List<Int> = [0]
-  for diagonal in diagonals.sorted_by(diagonal => (diagonal.high, -diagonal.low)) {
+  for base in in_order[..in_order.size - 1] {
     invariant rest.size > 0 and rest[0] == 0 and 0 <= rest[rest.size - 1] < size
     invariant every points: [Point] {
       pieces.sum(piece => ring_area(points, piece)) == area_skipped(points, rest)
     }
 
-    walk_to(edit rest, diagonal.high)
-    pieces.push(cut_off(edit rest, diagonal.low))
+    walk_to(edit rest, base.high)
+    pieces.push(cut_off(edit rest, base.low))
   }
 
   walk_to(edit rest, size - 1)

@@ -12,42 +12,39 @@
 // way, and whose outlines add up to a simple polygon's, can't overlap or stick out. So a span whose
 // diagonal leaves the polygon may be solved, but can never be part of the answer.
 
+part proofs/spans
+
 import ./arc { Arc }
-import ./partition { Diagonal }
+import ./outline { rises }
+import ./plan { Base, are_apart, avoids, has_base, is_plan }
 import ./polygon { Polygon }
 import ./quick
+
+data Diagonal { low: Int, high: Int }
 
 // The best split of a span. A side of the polygon is a span with no pieces.
 type Span {
   low: Int,
   pieces: Int,
   cuts: List<Diagonal>,  // Only those in its chain. The rest are in the spans that they cut off.
+  chain: ProofOnly<List<Int>>,
 }
 
 type Chain {
   arc: Arc,
   room: Int,         // How many more corners it can take.
   pieces: Int,       // How many pieces its sides cut off.
-  grown_from: Int?,  // An index among the chains that end at before_end.
-}
-
-spec fn are_spans(spans_to: [List<Span>]) -> Bool {
-  every high, spans in spans_to {
-    every span in spans { 0 <= span.low < high }
-  }
-}
-
-spec fn are_chains(polygon: Polygon, low: Int, end: Int, chains: [Chain]) -> Bool {
-  every chain in chains { chain.arc.runs(polygon.outline(), low, end) }
+  grown_from: Int?,  // An index among the chains that end at its last corner but one.
 }
 
 // Keeps the quick mode's answer unless there's a better one.
-pub fn diagonals(polygon: Polygon, limit: Int) -> List<Diagonal> {
-  claim result.size <= quick.diagonals(polygon, limit).size
-  claim if polygon.is_one_piece(limit) { result.is_empty() }
+pub fn bases(polygon: Polygon, limit: Int) -> List<Base> {
+  require limit >= 3
+  claim result.size <= quick.bases(polygon, limit).size
+  claim if polygon.is_one_piece(limit) { result.size == 1 }
 
-  first_try = quick.diagonals(polygon, limit)
-  if first_try.size <= fewest_conceivable_cuts(polygon, limit) { return first_try }
+  first_try = quick.bases(polygon, limit)
+  if first_try.size - 1 <= fewest_conceivable_cuts(polygon, limit) { return first_try }
 
   best = search(polygon, limit)
   if best.size < first_try.size { best } else { first_try }
@@ -64,20 +61,40 @@ fn fewest_conceivable_cuts(polygon: Polygon, limit: Int) -> Int {
   max(dents.ceil_div(2), (size - 2).ceil_div(limit - 2) - 1)
 }
 
-fn search(polygon: Polygon, limit: Int) -> List<Diagonal> {
+fn search(polygon: Polygon, limit: Int) -> List<Base> {
+  require limit >= 3
+  claim is_plan(polygon, limit, result)
+
   size = polygon.points.size
   var spans_to = List.filled(size, List<Span>())
   for low in reverse 0..size - 1 {
-    invariant spans_to.size == size and are_spans(spans_to)
+    invariant are_solved(polygon, limit, spans_to)
 
     solve_spans_from(polygon, limit, low, edit spans_to)
   }
 
-  var chosen = List<Diagonal>(), pending: List<Diagonal> = [Diagonal { low: 0, high: size - 1 }]
-  while pending.pop() is some(diagonal) {
-    span = spans_to[diagonal.high].first_where(span => span.low == diagonal.low)
+  gather(polygon, limit, spans_to)
+}
+
+// Takes the piece that stands on the whole polygon's span, and then those beyond each of its cuts.
+fn gather(polygon: Polygon, _limit: Int, spans_to: [List<Span>]) -> List<Base> {
+  proved require are_solved(polygon, _limit, spans_to)
+  claim is_plan(polygon, _limit, result)
+
+  size = polygon.points.size
+  var chosen = List<Base>(), pending: List<Diagonal> = [Diagonal { low: 0, high: size - 1 }]
+  while pending.last() is some(next) {
+    decreases (size - (pending.last()?.low else size), pending.last()?.high else 0)
+    invariant is_gathering(size, chosen, pending)
+    invariant every base in chosen { polygon.is_piece(base.piece, _limit) }
+
+    span = spans_to[next.high].first_where(span => span.low == next.low)
       else panic("every simple polygon can be split")
-    chosen.extend(span.cuts)
+    base = Base { low: next.low, high: next.high, piece: span.chain }
+    prove span.is_solved(polygon, _limit, next.high)
+    proof gathers_one_more(size, chosen, pending, base, span.cuts)
+    chosen.push(base)
+    pending.pop()
     pending.extend(span.cuts)
   }
 
@@ -86,21 +103,23 @@ fn search(polygon: Polygon, limit: Int) -> List<Diagonal> {
 
 // Adds the spans that start at `low`, given those that start later.
 fn solve_spans_from(polygon: Polygon, limit: Int, low: Int, edit spans_to: List<List<Span>>) {
-  proved require 0 <= low and spans_to.size == polygon.points.size and are_spans(spans_to)
-  claim spans_to.size == polygon.points.size and are_spans(spans_to)
+  require limit >= 3 and 0 <= low < polygon.points.size
+  proved require are_solved(polygon, limit, spans_to)
+  claim are_solved(polygon, limit, spans_to)
 
   size = polygon.points.size
   var chains_to = List.filled(size, List<Chain>())
   for high in low + 1..size {
-    invariant spans_to.size == size and are_spans(spans_to)
-    invariant every end, chains in chains_to { are_chains(polygon, low, end, chains) }
+    invariant are_solved(polygon, limit, spans_to)
+    invariant are_chains(polygon, limit, low, high, chains_to)
 
-    chains_to[high] = best_chains(polygon, low, high, spans_to[high], chains_to)
+    chains_to[high] = best_chains(polygon, limit, low, high, spans_to[high], chains_to)
     span = if high == low + 1 {
-      Span { low, pieces: 0, cuts: [] }
+      Span { low, pieces: 0, cuts: [], chain: proof_only([low, high]) }
     } else {
       chain = chains_to[high].first_where(chain => not chain.arc.is_flat) else continue
-      Span { low, pieces: chain.pieces + 1, cuts: cuts_in(chain, high, chains_to) }
+      cuts = cuts_in(chain, high, chains_to)
+      Span { low, pieces: chain.pieces + 1, cuts, chain: chain.arc.corners }
     }
 
     // The span's diagonal can also be the first side of another piece.
@@ -119,14 +138,18 @@ fn solve_spans_from(polygon: Polygon, limit: Int, low: Int, edit spans_to: List<
 // last side is that of one of `last_spans`.
 fn best_chains(
   polygon: Polygon,
+  _limit: Int,
   low: Int,
   high: Int,
   last_spans: [Span],
   chains_to: [List<Chain>],
 ) -> List<Chain> {
-  proved require high < polygon.points.size and every span in last_spans { span.low < high }
-  proved require every end, chains in chains_to { are_chains(polygon, low, end, chains) }
-  claim are_chains(polygon, low, high, result)
+  require 0 <= low < high < polygon.points.size
+  proved require every span in last_spans { span.is_solved(polygon, _limit, high) }
+  proved require are_chains(polygon, _limit, low, high, chains_to)
+  claim every chain in result {
+    chain.runs(polygon, _limit, low, high) and chain.is_linked(high, chains_to)
+  }
 
   // Room for more corners than are left is no advantage, and counting it would keep more chains.
   corners_left = polygon.points.size - 1 - high
@@ -152,6 +175,8 @@ fn best_chains(
 }
 
 fn keep_if_useful(edit chains: List<Chain>, chain: Chain) {
+  claim every kept in chains { kept == chain or (old chains).has(kept) }
+
   if chains.any(other => other.is_as_good_as(chain)) { return }
   chains.retain(other => not chain.is_as_good_as(other))
   chains.push(chain)
@@ -168,8 +193,23 @@ fn Chain.is_as_good_as(self, other: Chain) -> Bool {
 
 // Returns the sides of a chain that aren't sides of the polygon.
 fn cuts_in(whole: Chain, whole_end: Int, chains_to: [List<Chain>]) -> List<Diagonal> {
+  spec path = whole.arc.corners
+
+  proved require rises(path, chains_to.size) and whole.is_linked(whole_end, chains_to)
+  proved require are_linked(whole_end, chains_to)
+  claim are_cuts_of(path, result)
+
   var cuts = List<Diagonal>(), chain = whole, end = whole_end
   loop {
+    spec left = chain.arc.corners.size
+
+    decreases left
+    invariant end <= whole_end and chain.is_linked(end, chains_to)
+    invariant left <= path.size and chain.arc.corners == path[..left]
+    invariant descend(cuts, end, whole_end)
+      and every cut in cuts { avoids(path, cut.low, cut.high) }
+    invariant every i in left..path.size { is_side_or_in(cuts, path[i - 1], path[i]) }
+
     if end > chain.arc.before_end + 1 {
       cuts.push(Diagonal { low: chain.arc.before_end, high: end })
     }
