@@ -59,22 +59,3 @@ pub fn Polygon.has_dent_at(self, corner: Int) -> Bool {
 
   @is_dent(@previous(corner), corner, @next(corner))
 }
-
-pub fn Polygon.is_convex(self) -> Bool {
-  claim if @outline().is_convex(range_list(0, @points.size)) { result }
-
-  prove if @outline().is_convex(range_list(0, @points.size)) {
-    every corner in 0..@points.size { not @has_dent_at(corner) }
-  } by {
-    whole = range_list(0, @points.size)
-    prove @outline().never_turns_back(whole)
-    prove every corner in 0..@points.size { not @has_dent_at(corner) } by {
-      before = if corner == 0 { @points.size - 1 } else { corner - 1 }
-      after = if corner == @points.size - 1 { 0 } else { corner + 1 }
-      prove before == @previous(corner) and after == @next(corner)
-      prove @outline().bend(whole[before], whole[corner], whole[after]) >= 0
-    }
-  }
-
-  every corner in 0..@points.size { not @has_dent_at(corner) }
-}

@@ -40,6 +40,7 @@ type Chain {
 // Keeps the quick mode's answer unless there's a better one.
 pub fn bases(polygon: Polygon, limit: Int) -> List<Base> {
   require limit >= 3
+  claim is_plan(polygon, limit, result)
   claim result.size <= quick.bases(polygon, limit).size
   claim if polygon.is_one_piece(limit) { result.size == 1 }
 

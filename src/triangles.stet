@@ -8,12 +8,18 @@ import ./geometry
 import ./polygon { Polygon }
 
 // Corners in order of their indexes, which is the way that the polygon runs.
-pub data Triangle { low: Int, middle: Int, high: Int } where low < middle < high
+pub data Triangle { low: Int, middle: Int, high: Int } where 0 <= low < middle < high
 
 // Every corner is used, even a straight one, and no triangle is flat.
 pub fn triangulate(polygon: Polygon) -> List<Triangle> {
+  spec size = polygon.points.size
+
+  claim every triangle in result { triangle.high < size }
+
   var skylines = List.filled(polygon.points.size, List<Int>()), triangles = List<Triangle>()
   for stop in polygon.stops {
+    invariant are_within(size, skylines, triangles)
+
     floor = if stop.below is some(side) and is_floor(polygon, side) { stop.below } else { none }
     ceiling = if stop.above is some(side) and not is_floor(polygon, side) {
       stop.above
@@ -22,12 +28,22 @@ pub fn triangulate(polygon: Polygon) -> List<Triangle> {
     }
 
     for faced in [floor, ceiling, some(polygon.previous(stop.corner)), some(stop.corner)] {
+      invariant are_within(size, skylines, triangles)
+
       side = faced else continue
       extend_skyline(polygon, side, stop.corner, edit skylines[side], edit triangles)
     }
   }
 
   triangles
+}
+
+spec fn are_within(size: Int, skylines: [List<Int>], triangles: [Triangle]) -> Bool {
+  skylines.size == size
+    and (every triangle in triangles { triangle.high < size })
+    and every skyline in skylines {
+      every corner in skyline { 0 <= corner < size }
+    }
 }
 
 // Whether the polygon's inside is above this side.
@@ -43,6 +59,14 @@ fn extend_skyline(
   edit skyline: List<Int>,
   edit triangles: List<Triangle>,
 ) {
+  spec size = polygon.points.size
+
+  require 0 <= side < polygon.points.size and 0 <= corner < polygon.points.size
+  proved require every other in skyline { 0 <= other < size }
+  proved require every triangle in triangles { triangle.high < size }
+  claim every other in skyline { 0 <= other < size }
+  claim every triangle in triangles { triangle.high < size }
+
   points = polygon.points
   peak_turn = if is_floor(polygon, side) { -1 } else { 1 }
   while skyline is [.., before, peak] {

@@ -294,3 +294,79 @@ proof fn holds_a_triangle(outline: Outline, ring: [Int], peak: Int, last: Int) {
     quadrilateral(outline, ring[0], ring[peak], ring[last - 1], ring[last])
   }
 }
+
+// A triangle has a cap on two of its sides. If it could take in either one, and they make no dent
+// where they meet, it can take in both.
+pub proof fn joins_two_caps(outline: Outline, lower: [Int], upper: [Int]) {
+  require lower.size >= 2, rises(lower, outline.points.size), outline.never_turns_back(lower)
+  require upper.size >= 2, rises(upper, outline.points.size), outline.never_turns_back(upper)
+
+  spec low = lower[0]
+  spec middle = upper[0]
+  spec high = upper[upper.size - 1]
+
+  require lower[lower.size - 1] == middle, outline.bend(low, middle, high) > 0
+  require outline.faces(lower, high), outline.bulges(lower)
+  require outline.faces(upper, low), outline.bulges(upper)
+  require lower.size == 2 or outline.bend(lower[lower.size - 2], middle, upper[1]) >= 0
+
+  claim outline.is_convex(lower + upper[1..])
+
+  before = lower[lower.size - 2]
+  prove every i in 1..lower.size - 1 {
+    every j in 1..upper.size - 1 {
+      outline.bend(lower[i], middle, upper[j]) >= 0
+        and outline.bend(low, lower[i], upper[j]) >= 0
+        and outline.bend(lower[i], upper[j], high) >= 0
+    }
+  } by {
+    stays_in_angle(outline, middle, upper[1], upper[j], high, before)
+    stays_in_angle(outline, middle, low, lower[i], before, upper[j])
+    stays_in_angle(outline, low, middle, upper[j], high, lower[i])
+    stays_in_angle(outline, high, low, lower[i], middle, upper[j])
+  }
+
+  prove every k in 1..upper.size - 1 {
+    every j in 1..lower.size - 1 {
+      every i in 0..j { outline.bend(lower[i], lower[j], upper[k]) >= 0 }
+    }
+  } by {
+    stays_in_angle(outline, lower[j], middle, upper[k], low, lower[i])
+  }
+
+  prove every i in 1..lower.size - 1 {
+    every k in 1..upper.size {
+      every j in 1..k { outline.bend(lower[i], upper[j], upper[k]) >= 0 }
+    }
+  } by {
+    stays_in_angle(outline, upper[j], high, lower[i], middle, upper[k])
+  }
+
+  prove every k in 1..upper.size { outline.faces(lower, upper[k]) }
+  prove every i in 0..lower.size { outline.faces(upper[1..], lower[i]) }
+  joined = lower + upper[1..]
+  prove outline.never_turns_back(joined) by { face_each_other(outline, lower, upper[1..]) }
+  prove rises(joined, outline.points.size)
+  prove joined[lower.size - 1] == middle
+}
+
+proof fn face_each_other(outline: Outline, first: [Int], second: [Int]) {
+  require outline.never_turns_back(first), every corner in second { outline.faces(first, corner) }
+  require outline.never_turns_back(second), every corner in first { outline.faces(second, corner) }
+  claim outline.never_turns_back(first + second)
+}
+
+pub proof fn has_no_dents(outline: Outline) {
+  spec whole = range_list(0, outline.points.size)
+
+  require outline.is_convex(whole)
+
+  claim every c in 0..outline.points.size {
+    every b in 0..c {
+      every a in 0..b { outline.bend(a, b, c) >= 0 }
+    }
+  } by {
+    prove outline.never_turns_back(whole)
+    prove outline.bend(whole[a], whole[b], whole[c]) >= 0
+  }
+}
