@@ -2,7 +2,6 @@
 
 pub module
 
-import ./src/arc
 import ./src/area { ring_area }
 import ./src/geometry { are_distinct }
 import ./src/outline { Outline, has_area }
@@ -47,7 +46,7 @@ pub fn split(corners: [Point], mode: Mode, max_corners: CornerLimit? = none) -> 
     every piece in result.pieces { shape.area_of(piece) > 0 }
   }
 
-  // Every piece is convex and within the limit. These two rest on the check at the end.
+  // Every piece is convex and within the limit.
   claim if succeeds {
     every piece in result.pieces { shape.is_convex(piece) }
   }
@@ -70,11 +69,8 @@ pub fn split(corners: [Point], mode: Mode, max_corners: CornerLimit? = none) -> 
     :thorough => thorough.bases(polygon, limit)
   }
 
-  // The searches aren't proved, and a bad piece would only show as an odd collision, far from here.
   answer = partition.cut_along(corners.size, bases)
-  if not answer.pieces.all(piece => piece.size <= limit and arc.is_convex_piece(polygon, piece)) {
-    panic("a piece isn't convex, or has too many corners")
-  }
+  prove every piece in answer.pieces { polygon.is_piece(piece, limit) }
 
   // The pieces all run the way that `polygon` says, so the area that they add up to does too.
   prove every piece in answer.pieces { polygon.outline().area_of(piece) > 0 } by {

@@ -1,8 +1,11 @@
 // Turns the bases that a mode has chosen into pieces, and the cuts that join them.
 
+part proofs/cutting
+
 import ./area { ring_area, swept, swept_in_two_parts }
 import ./geometry { Point }
-import ./plan { Base }
+import ./outline { rises }
+import ./plan { Base, are_apart, avoids, fit_together, has_base, has_neighbors }
 
 // A diagonal that two pieces have as a side.
 pub data Cut {
@@ -25,9 +28,13 @@ pub data Partition {
 
 // Cuts a polygon of `size` corners into the pieces that have these bases, given in any order.
 pub fn cut_along(size: Int, bases: [Base]) -> Partition {
-  require size >= 3 and bases.size > 0 and bases.all(base => 0 <= base.low < base.high < size)
+  proved require fit_together(size, bases)
 
   claim result.pieces.size == bases.size
+  claim every piece in result.pieces {
+    any base in bases { base.piece == piece }
+  }
+
   claim if bases.size == 1 {
     result.pieces == [range_list(0, size)] and result.cuts.is_empty()
   }
@@ -37,24 +44,57 @@ pub fn cut_along(size: Int, bases: [Base]) -> Partition {
     result.pieces.sum(piece => ring_area(points, piece)) == ring_area(points, range_list(0, size))
   }
 
-  // A base cuts off the corners between its ends. Those nested inside it go first, so that it
-  // cuts off a single piece.
-  in_order = bases.sorted_by(base => (base.high, -base.low))
+  order = inside_out(size, bases)
+  pieces = pieces_on(size, order)
+  cuts = cuts_between(size, pieces)
+  Partition { pieces, cuts }
+}
+
+// A base cuts off the corners between its ends. Those nested inside it go first, so that it cuts
+// off a single piece.
+fn inside_out(_size: Int, bases: [Base]) -> List<Base> {
+  proved require fit_together(_size, bases)
+  claim is_inside_out(_size, result) and result.size == bases.size
+  claim every base in result { bases.has(base) }
+
+  order = bases.sorted_by(base => (base.high, -base.low))
+  prove every base in order { bases.has(base) }
+  prove every base in bases { order.has(base) }
+  prove are_apart(order)
+  prove fit_together(_size, order)
+  proof sorts_inside_out(_size, order)
+  order
+}
+
+fn pieces_on(_size: Int, order: [Base]) -> List<List<Int>> {
+  proved require is_inside_out(_size, order)
+
+  claim result.size == order.size and every i in 0..order.size { result[i] == order[i].piece }
+  claim if order.size == 1 { result == [range_list(0, _size)] }
+  claim every points: [Point] {
+    result.sum(piece => ring_area(points, piece)) == ring_area(points, range_list(0, _size))
+  }
+
   var pieces = List<List<Int>>(), rest: List<Int> = [0]
-  for base in in_order[..in_order.size - 1] {
-    invariant rest.size > 0 and rest[0] == 0 and 0 <= rest[rest.size - 1] < size
+  for done, base in order {
+    invariant is_left_by(order, done, rest)
+    invariant rest[rest.size - 1] == if done == 0 { 0 } else { order[done - 1].high }
+    invariant pieces.size == done and every i in 0..done { pieces[i] == order[i].piece }
+    invariant if done == 0 { rest == [0] }
+    invariant if done == 1 and order.size == 1 { pieces == [range_list(0, _size)] }
+    invariant if done == order.size { rest == [0, _size - 1] }
     invariant every points: [Point] {
       pieces.sum(piece => ring_area(points, piece)) == area_skipped(points, rest)
     }
 
+    spec before = rest
     walk_to(edit rest, base.high)
+    proof walks_on(_size, order, done, before)
+    proof ends_with_the_piece(_size, order, done, rest)
     pieces.push(cut_off(edit rest, base.low))
   }
 
-  walk_to(edit rest, size - 1)
-  pieces.push(rest)
-  cuts = cuts_between(size, pieces)
-  Partition { pieces, cuts }
+  pieces
 }
 
 // The area between a path from corner 0 and the polygon's own sides, up to where the path ends.
@@ -77,12 +117,17 @@ fn walk_to(edit path: List<Int>, end: Int) {
 
 // Returns the path from `start` on, and leaves a shortcut between that part's ends in its place.
 fn cut_off(edit path: List<Int>, start: Int) -> List<Int> {
+  spec position = position_of(old path, start)
+
+  proved require path.has(start)
+  claim result == (old path)[position..]
+  claim path == (old path)[..position] + [start, result[result.size - 1]]
   claim path.first() == (old path).first() and path.last() == (old path).last()
   claim every points: [Point] {
     swept(points, path) + ring_area(points, result) == swept(points, old path)
   }
 
-  at = path.find_last_where(corner => corner == start) else panic("two cuts cross")
+  at = path.find_last_where(corner => corner == start) else never
 
   // The piece takes the second part. It and the path get the shortcut in opposite directions, so
   // that cancels out.

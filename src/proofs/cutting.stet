@@ -1,0 +1,149 @@
+// Why cutting along the bases gives just the pieces that the mode meant.
+
+part of partition
+
+// Each piece comes after all that its base cuts off, and the last is on the polygon's last side.
+spec fn is_inside_out(size: Int, order: [Base]) -> Bool {
+  order.size > 0
+    and order[order.size - 1].low == 0
+    and order[order.size - 1].high == size - 1
+    and (every j in 0..order.size { order[j].is_within(size) and follows_its_neighbors(order, j) })
+    and every j in 0..order.size {
+      every i in 0..j {
+        order[i].high <= order[j].high and avoids(order[j].piece, order[i].low, order[i].high)
+      }
+    }
+}
+
+spec fn follows_its_neighbors(order: [Base], index: Int) -> Bool {
+  opaque
+  0 <= index < order.size and has_neighbors(order[index].piece, order[..index])
+}
+
+proof fn sorts_inside_out(size: Int, order: [Base]) {
+  require fit_together(size, order)
+  require every j in 0..order.size {
+    every i in 0..j {
+      order[i].high < order[j].high
+        or (order[i].high == order[j].high and order[i].low >= order[j].low)
+    }
+  }
+
+  claim is_inside_out(size, order)
+
+  prove every base in order { 0 <= base.low < base.piece[1] < base.high < size }
+  prove every j in 0..order.size {
+    every i in 0..j { avoids(order[j].piece, order[i].low, order[i].high) }
+  }
+
+  prove every j in 0..order.size { follows_its_neighbors(order, j) } by {
+    piece = order[j].piece
+    prove every i in 1..piece.size {
+      piece[i] < order[j].high or (piece[i] == order[j].high and piece[i - 1] > order[j].low)
+    }
+
+    prove has_neighbors(piece, order[..j])
+  }
+}
+
+// Up to its end, the path has just the corners that the first few bases haven't cut off.
+spec fn is_left_by(order: [Base], done: Int, path: [Int]) -> Bool {
+  opaque
+
+  claim if result { path.size > 0 and path[0] == 0 and path[path.size - 1] >= 0 }
+
+  end = path.last() else return false
+  path[0] == 0
+    and rises(path, end + 1)
+    and every corner in 0..end + 1 { path.has(corner) != is_cut_off(order, done, corner) }
+}
+
+spec fn is_cut_off(order: [Base], done: Int, corner: Int) -> Bool {
+  any i in 0..min(done, order.size) { order[i].low < corner < order[i].high }
+}
+
+proof fn walks_on(size: Int, order: [Base], done: Int, path: [Int]) {
+  require is_inside_out(size, order), 0 <= done < order.size, is_left_by(order, done, path)
+  require path[path.size - 1] == if done == 0 { 0 } else { order[done - 1].high }
+
+  spec end = path[path.size - 1]
+  spec longer = path + range_list(end + 1, order[done].high + 1)
+  claim end <= order[done].high and is_left_by(order, done, longer)
+
+  prove every i in 0..done { order[i].high <= end }
+  prove longer[longer.size - 1] == order[done].high
+  prove rises(longer, order[done].high + 1)
+  prove every corner in end + 1..order[done].high + 1 { longer.has(corner) } by {
+    prove longer[path.size + corner - end - 1] == corner
+  }
+
+  prove every corner in 0..end + 1 { longer.has(corner) == path.has(corner) }
+}
+
+spec fn position_of(path: [Int], corner: Int) -> Int {
+  claim if path.has(corner) { 0 <= result < path.size and path[result] == corner }
+
+  path.find_last_where(other => other == corner) else 0
+}
+
+// A number that's within a rising path's range is on one of its sides. This is where that side
+// ends.
+spec fn side_over(path: [Int], corner: Int) -> Int {
+  opaque
+
+  require path.size > 0, path[0] <= corner < path[path.size - 1]
+  claim 0 < result < path.size and path[result - 1] <= corner < path[result]
+
+  path.find_where(other => other > corner) else 0
+}
+
+proof fn has_what_is_left(size: Int, order: [Base], done: Int, corner: Int) {
+  require is_inside_out(size, order), 0 <= done < order.size
+  require order[done].low <= corner <= order[done].high
+  claim order[done].piece.has(corner) != is_cut_off(order, done, corner)
+
+  piece = order[done].piece
+  if not piece.has(corner) {
+    side = side_over(piece, corner)
+    prove follows_its_neighbors(order, done)
+    prove has_base(order[..done], piece[side - 1], piece[side])
+  }
+}
+
+proof fn ends_with_the_piece(size: Int, order: [Base], done: Int, path: [Int]) {
+  require is_inside_out(size, order), 0 <= done < order.size, is_left_by(order, done, path)
+  require path[path.size - 1] == order[done].high
+
+  spec base = order[done]
+  spec at = position_of(path, base.low)
+  spec shorter = path[..at] + [base.low, base.high]
+  claim path.has(base.low) and path[at..] == base.piece and is_left_by(order, done + 1, shorter)
+  claim if base.low == 0 { at == 0 }
+
+  prove base.is_within(size) and 0 <= base.low < base.high
+  prove rises(path, base.high + 1)
+  prove every corner in base.low..base.high + 1 { path.has(corner) == base.piece.has(corner) } by {
+    has_what_is_left(size, order, done, corner)
+  }
+
+  prove base.piece.has(base.low)
+  prove path.has(base.low)
+  prove every corner in path[at..] { base.piece.has(corner) } by { prove path.has(corner) }
+  prove every corner in base.piece { path[at..].has(corner) } by { prove path.has(corner) }
+  rise_alike(path[at..], base.piece, size)
+  prove rises(shorter, base.high + 1)
+  prove every corner in 0..base.high + 1 {
+    shorter.has(corner) != is_cut_off(order, done + 1, corner)
+  } by {
+    prove path.has(corner) != is_cut_off(order, done, corner)
+    prove shorter.has(corner) == (path.has(corner) and not (base.low < corner < base.high))
+  }
+}
+
+proof fn rise_alike(a: [Int], b: [Int], size: Int) {
+  require rises(a, size), every corner in a { b.has(corner) }
+  require rises(b, size), every corner in b { a.has(corner) }
+  claim a == b
+
+  same_members_sorted(a, b, (x, y) => x < y)
+}
