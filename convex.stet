@@ -55,6 +55,17 @@ pub fn split(corners: [Point], mode: Mode, max_corners: CornerLimit? = none) -> 
     every piece in result.pieces { piece.size <= most }
   }
 
+  // There is one cut fewer than there are pieces, and each is a side of the two that it names.
+  claim if succeeds { result.cuts.size == result.pieces.size - 1 }
+  claim if succeeds {
+    every cut in result.cuts { cut.joins(result.pieces) }
+  }
+
+  // No cut is listed twice, and none is left out.
+  claim if succeeds {
+    result.has_no_cut_twice() and result.has_no_loose_side(corners.size)
+  }
+
   // A convex polygon within the limit comes back whole.
   claim if succeeds
       and shape.is_convex(whole)

@@ -26,6 +26,40 @@ pub data Partition {
   cuts: List<Cut>,
 }
 
+// The cut skips corners. It closes its first piece, and is a side of its second, a later one.
+pub spec fn Cut.joins(self, pieces: [List<Int>]) -> Bool {
+  (inner, outer) = @pieces
+  @from + 1 < @to
+    and 0 <= inner < outer < pieces.size
+    and has_ends(pieces[inner], @from, @to)
+    and has_step(pieces[outer], @from, @to)
+}
+
+spec fn has_ends(piece: [Int], from: Int, to: Int) -> Bool {
+  piece.size > 0 and piece[0] == from and piece[piece.size - 1] == to
+}
+
+spec fn has_step(piece: [Int], from: Int, to: Int) -> Bool {
+  any i in 1..piece.size { piece[i - 1] == from and piece[i] == to }
+}
+
+pub spec fn Partition.has_no_cut_twice(self) -> Bool {
+  every j in 0..@cuts.size {
+    every i in 0..j { @cuts[i].from != @cuts[j].from or @cuts[i].to != @cuts[j].to }
+  }
+}
+
+// Each side of each piece is a cut, or a side of the polygon, which has `size` corners.
+pub spec fn Partition.has_no_loose_side(self, size: Int) -> Bool {
+  every piece in @pieces {
+    (has_ends(piece, 0, size - 1) or any cut in @cuts { has_ends(piece, cut.from, cut.to) })
+      and every i in 1..piece.size {
+        piece[i] == piece[i - 1] + 1
+          or any cut in @cuts { cut.from == piece[i - 1] and cut.to == piece[i] }
+      }
+  }
+}
+
 // Cuts a polygon of `size` corners into the pieces that have these bases, given in any order.
 pub fn cut_along(size: Int, bases: [Base]) -> Partition {
   proved require fit_together(size, bases)
@@ -35,6 +69,9 @@ pub fn cut_along(size: Int, bases: [Base]) -> Partition {
     any base in bases { base.piece == piece }
   }
 
+  claim result.cuts.size == result.pieces.size - 1
+  claim every cut in result.cuts { cut.joins(result.pieces) }
+  claim result.has_no_cut_twice() and result.has_no_loose_side(size)
   claim if bases.size == 1 {
     result.pieces == [range_list(0, size)] and result.cuts.is_empty()
   }
@@ -46,8 +83,9 @@ pub fn cut_along(size: Int, bases: [Base]) -> Partition {
 
   order = inside_out(size, bases)
   pieces = pieces_on(size, order)
-  cuts = cuts_between(size, pieces)
-  Partition { pieces, cuts }
+  answer = Partition { pieces, cuts: cuts_on(size, order) }
+  proof cuts_match_pieces(size, order, answer)
+  answer
 }
 
 // A base cuts off the corners between its ends. Those nested inside it go first, so that it cuts
@@ -142,25 +180,29 @@ fn cut_off(edit path: List<Int>, start: Int) -> List<Int> {
   piece
 }
 
-// A piece's side that skips corners is a cut. Across it is the latest piece before this one that
-// starts where the side does.
-fn cuts_between(size: Int, pieces: [List<Int>]) -> List<Cut> {
-  claim every cut in result { 0 <= cut.pieces.0 < cut.pieces.1 < pieces.size }
+// Each base but the last is a cut. Across it is the next piece that starts no later than it does.
+fn cuts_on(_size: Int, order: [Base]) -> List<Cut> {
+  proved require is_inside_out(_size, order)
+  claim result.size == order.size - 1 and every i, cut in result { is_cut_on(order, i, cut) }
 
-  var cuts = List<Cut>(), latest_from: List<Int?> = List.filled(size, none)
-  for index, piece in pieces {
-    invariant every latest in latest_from {
-      if latest is some(earlier) { 0 <= earlier < index }
+  last = order.size - 1
+  var cuts = order[..last].map(base => Cut { from: base.low, to: base.high, pieces: (0, 0) })
+  for inner in reverse 0..last {
+    invariant cuts.size == last
+    invariant every i in 0..last { cuts[i].from == order[i].low and cuts[i].to == order[i].high }
+    invariant every i in inner..last { is_cut_on(order, i, cuts[i]) }
+
+    // To follow the later cuts passes over whole groups of pieces, so it takes linear time in all.
+    var outer = inner + 1
+    while order[outer].low > order[inner].low {
+      decreases last - outer
+      invariant inner < outer <= last
+      invariant every i in inner + 1..outer { order[i].low > order[inner].low }
+
+      outer = cuts[outer].pieces.1
     }
 
-    for i in 1..piece.size {
-      (from, to) = (piece[i - 1], piece[i])
-      if to == from + 1 { continue }
-      across = latest_from[from] else panic("a piece was cut off wherever corners are skipped")
-      cuts.push(Cut { from, to, pieces: (across, index) })
-    }
-
-    latest_from[piece[0]] = index
+    cuts[inner].pieces = (inner, outer)
   }
 
   cuts

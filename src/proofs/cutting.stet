@@ -147,3 +147,55 @@ proof fn rise_alike(a: [Int], b: [Int], size: Int) {
 
   same_members_sorted(a, b, (x, y) => x < y)
 }
+
+spec fn is_cut_on(order: [Base], inner: Int, cut: Cut) -> Bool {
+  outer = cut.pieces.1
+  0 <= inner < outer < order.size
+    and (cut.pieces.0, cut.from, cut.to) == (inner, order[inner].low, order[inner].high)
+    and order[outer].low <= cut.from
+    and every i in inner + 1..outer { order[i].low > cut.from }
+}
+
+// The cut is within some side of the outer piece, and that side is an earlier piece's base. That
+// piece can't come before the inner one, which it encloses, or after it, where all start later.
+proof fn is_a_side_of_the_outer(size: Int, order: [Base], inner: Int, cut: Cut) {
+  require is_inside_out(size, order), is_cut_on(order, inner, cut)
+  claim has_step(order[cut.pieces.1].piece, cut.from, cut.to)
+
+  outer = cut.pieces.1
+  piece = order[outer].piece
+  prove cut.from < order[inner].piece[1] < cut.to <= order[outer].high
+  side = side_over(piece, cut.from)
+  prove piece[side] >= cut.to
+  prove follows_its_neighbors(order, outer)
+  prove has_base(order[..outer], piece[side - 1], piece[side])
+  prove piece[side - 1] == cut.from and piece[side] == cut.to
+}
+
+proof fn cuts_match_pieces(size: Int, order: [Base], answer: Partition) {
+  require is_inside_out(size, order)
+  require answer.pieces.size == order.size, answer.cuts.size == order.size - 1
+  require every i, piece in answer.pieces { piece == order[i].piece }
+  require every i, cut in answer.cuts { is_cut_on(order, i, cut) }
+  claim every cut in answer.cuts { cut.joins(answer.pieces) }
+  claim answer.has_no_cut_twice() and answer.has_no_loose_side(size)
+
+  prove every base in order { base.low < base.piece[1] < base.high }
+  prove every i, cut in answer.cuts { cut.joins(answer.pieces) } by {
+    is_a_side_of_the_outer(size, order, i, cut)
+  }
+
+  prove every i in 0..order.size - 1 {
+    answer.cuts[i].from == order[i].low and answer.cuts[i].to == order[i].high
+  }
+
+  prove every j, piece in answer.pieces {
+    every i in 1..piece.size {
+      piece[i] == piece[i - 1] + 1
+        or any cut in answer.cuts { cut.from == piece[i - 1] and cut.to == piece[i] }
+    }
+  } by {
+    prove follows_its_neighbors(order, j)
+    prove has_neighbors(piece, order[..j])
+  }
+}
