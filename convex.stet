@@ -2,6 +2,8 @@
 
 pub module
 
+must only panic explicitly
+
 import ./src/area { ring_area }
 import ./src/geometry { are_distinct }
 import ./src/outline { Outline, has_area }
@@ -72,6 +74,10 @@ pub fn split(corners: [Point], mode: Mode, max_corners: CornerLimit? = none) -> 
       and not (max_corners is some(most) and most < corners.size) {
     result.pieces == [whole] and result.cuts.is_empty()
   }
+
+  // Every call ends. It can only panic if the triangulation is wrong, or the search finds nothing.
+  claim terminates
+  claim never panics except [quick.bad_triangles, thorough.no_split_found]
 
   polygon = Polygon(corners)
   limit: Int = max_corners else corners.size

@@ -39,12 +39,22 @@ pub fn Polygon.new(points: [Point]) -> Polygon fails NotSimple {
   Polygon { points, stops, is_counterclockwise: turn > 0 }
 }
 
-pub fn Polygon.previous(self, corner: Int) -> Int { (corner - 1).floor_mod(@points.size) }
-pub fn Polygon.next(self, corner: Int) -> Int { (corner + 1) % @points.size }
+pub fn Polygon.previous(self, corner: Int) -> Int {
+  require 0 <= corner < @points.size
+
+  (corner - 1).floor_mod(@points.size)
+}
+
+pub fn Polygon.next(self, corner: Int) -> Int {
+  require 0 <= corner < @points.size
+
+  (corner + 1) % @points.size
+}
 
 // Is positive if the path through three corners turns the way that the polygon runs, and negative
 // if it has a dent at b.
 pub fn Polygon.turn(self, a: Int, b: Int, c: Int) -> Turn {
+  proved require @has_corners(a, b, c)
   claim (result > 0) == (@outline().bend(a, b, c) > 0)
   claim (result < 0) == (@outline().bend(a, b, c) < 0)
 
@@ -52,7 +62,15 @@ pub fn Polygon.turn(self, a: Int, b: Int, c: Int) -> Turn {
   if @is_counterclockwise { leftward } else { -leftward }
 }
 
-pub fn Polygon.is_dent(self, a: Int, b: Int, c: Int) -> Bool { @turn(a, b, c) < 0 }
+pub fn Polygon.is_dent(self, a: Int, b: Int, c: Int) -> Bool {
+  proved require @has_corners(a, b, c)
+
+  @turn(a, b, c) < 0
+}
+
+pub spec fn Polygon.has_corners(self, a: Int, b: Int, c: Int) -> Bool {
+  0 <= a < @points.size and 0 <= b < @points.size and 0 <= c < @points.size
+}
 
 pub fn Polygon.has_dent_at(self, corner: Int) -> Bool {
   require 0 <= corner < @points.size

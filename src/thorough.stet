@@ -53,6 +53,8 @@ pub fn bases(polygon: Polygon, limit: Int) -> List<Base> {
 
 // A cut mends two dents at most. The polygon holds size - 2 triangles, and a piece limit - 2.
 fn fewest_conceivable_cuts(polygon: Polygon, limit: Int) -> Int {
+  require limit >= 3
+
   size = polygon.points.size
   var dents = 0
   for corner in 0..size {
@@ -89,8 +91,7 @@ fn gather(polygon: Polygon, _limit: Int, spans_to: [List<Span>]) -> List<Base> {
     invariant is_gathering(size, chosen, pending)
     invariant every base in chosen { polygon.is_piece(base.piece, _limit) }
 
-    span = spans_to[next.high].first_where(span => span.low == next.low)
-      else panic("every simple polygon can be split")
+    span = spans_to[next.high].first_where(span => span.low == next.low) else no_split_found()
     base = Base { low: next.low, high: next.high, piece: span.chain }
     prove span.is_solved(polygon, _limit, next.high)
     proof gathers_one_more(size, chosen, pending, base, span.cuts)
@@ -101,6 +102,8 @@ fn gather(polygon: Polygon, _limit: Int, spans_to: [List<Span>]) -> List<Base> {
 
   chosen
 }
+
+pub fn no_split_found() -> never { panic("the search found no way to split a simple polygon") }
 
 // Adds the spans that start at `low`, given those that start later.
 fn solve_spans_from(polygon: Polygon, limit: Int, low: Int, edit spans_to: List<List<Span>>) {

@@ -48,6 +48,8 @@ spec fn are_within(size: Int, skylines: [List<Int>], triangles: [Triangle]) -> B
 
 // Whether the polygon's inside is above this side.
 fn is_floor(polygon: Polygon, side: Int) -> Bool {
+  require 0 <= side < polygon.points.size
+
   (polygon.points[side] < polygon.points[polygon.next(side)]) == polygon.is_counterclockwise
 }
 
