@@ -70,6 +70,7 @@ pub fn bases(polygon: Polygon, limit: Int) -> List<Base> {
 // The triangles aren't proved to tile the polygon, so they're checked as they're used.
 pub fn bad_triangles() -> never { panic("the triangles don't tile the polygon") }
 
+// Joins a triangle to the open pieces on two of its sides, or keeps a cut where it can't.
 fn Merger.add(edit self, triangle: Triangle) {
   proved require triangle.high < @polygon.points.size
   claim identical(@polygon, old @polygon) and @limit == old @limit
@@ -88,6 +89,7 @@ fn Merger.add(edit self, triangle: Triangle) {
     bad_triangles()
   }
 
+  // A side adds no corner and makes no dent, so it's always taken.
   takes_upper = upper.size < @limit and upper.can_take(@polygon, low)
   rest = if takes_upper { upper } else { OpenPiece.side(middle, high) }
   fits = lower.size + rest.size - 1 <= @limit

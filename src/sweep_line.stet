@@ -3,6 +3,7 @@
 
 pub type BlockSize = Int where it >= 1
 
+// Only the last block can have the cursor after its last item.
 pub type SweepLine<T: Plain> {
   blocks: List<List<T>>,
   block_size: BlockSize,
