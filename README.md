@@ -43,19 +43,38 @@ No polygon is refused for its size, so use the quick mode for large ones. These 
 | thorough | 8 | 1,000 | over 3 minutes |
 
 ## What's proved
-For every call that returns an answer:
-- The pieces' signed areas add up to exactly the polygon's.
+These are the claims in convex.stet. They hold in both modes, for any coordinates and any limit.
+
+Of every answer:
+- Each piece lists corners of the polygon in rising order, and has no more than the limit.
+- Each piece is convex and isn't flat. Any three of its corners turn the way that the polygon runs, or are in line, so it can't have a dent, run backward or go round twice.
+- Each piece has a positive area, and their areas add up to exactly the polygon's.
+- There is one cut fewer than there are pieces. Each is a side of the two pieces that it names, and none is listed twice. Every side of a piece is a cut or a side of the polygon.
 - A convex polygon within the limit comes back whole, with no cuts.
 - The thorough mode returns no more pieces than the quick one.
 
-The test of which way three points turn is also proved to give the exact answer, for any coordinates.
+Of every call:
+- An outline is only refused for a fault that it has, so a simple polygon is never refused.
+- An outline with fewer than 3 corners, or with two in the same place, never gets an answer.
+- The call ends, no index is out of range and no arithmetic overflows. Unless memory runs out, it can only panic at the two checks below. `stet add` counts those two, and some loops that may not end, which this proof rules out.
 
 ## What's checked on every call
-No piece has a dent, is flat, runs the other way round or has more corners than the limit. If one did, the call would panic.
+Two steps aren't proved to work. A call that needs one checks it, and would panic if it had gone wrong.
+- The triangles that both modes start from fit together, and run the way that the polygon does.
+- The thorough mode's search finds some split.
 
 ## What's only tested
-- Every simple polygon gets an answer, and any other outline is refused for a fault that it has.
-- The pieces cover the polygon without overlapping, and list their corners in rising order. Each cut is a diagonal, and a side of the two pieces that it names.
+- Those two checks pass, so every simple polygon gets an answer.
+- Every outline that crosses itself, or has a corner on another side, is refused.
+- The pieces don't overlap, and each cut stays inside the polygon. For a simple polygon that follows from what's proved, but the prover hasn't checked that step.
 - The thorough mode's count is the fewest possible, and neither mode leaves a cut that could be removed.
 
-The tests compare the package with plain geometry and an exhaustive search (tests/model.tests), on every polygon on a 3 by 3 grid and on random ones, many with corners that line up. test/large.stet splits polygons of a million corners.
+| What | Compared with | On |
+|-|-|-|
+| Pieces and cuts | Plain geometry (tests/model.tests) | Every polygon on a 3 by 3 grid, and random ones of up to about 300 corners, many with corners that line up |
+| Pieces and cuts | A check in linear time (tests/audit.stet) | The same, and five shapes of up to a million corners |
+| The fewest pieces | An exhaustive search | The grid, and random polygons of up to about 20 corners |
+| The fewest pieces | A plainer dynamic program | The same, and five polygons of about 300 corners, each under five limits and none |
+| The fewest pieces | Its own count from other first corners | A nearly convex polygon of 200 corners, which is too slow for either model |
+| Refusals | A test of every two sides | Every outline of up to 6 corners on the grid, random ones of up to 25, and combs of 401 that fill several blocks of the sweep line |
+| Refusals | A planted repeat, touch or crossing | A comb of a million corners |
