@@ -6,9 +6,9 @@
 - **May an outline touch itself, or repeat its first corner at the end?** We say no, since it isn't then a simple polygon, and an index for that place would be ambiguous.
 
 ## Rules that must always hold
-1. No piece has a dent, and none is flat.
+1. No piece has a dent, and none is flat. Each goes round once, the way that my polygon does.
 2. No piece has more corners than my limit.
-3. The pieces make up my polygon: their areas add up to its area exactly, and each cut is a diagonal that the two pieces it names both have as a side.
+3. The pieces make up my polygon: their areas add up to its area exactly, and each cut is a diagonal that the two pieces it names both have as a side. There is one cut fewer than there are pieces.
 4. A convex polygon within the limit comes back whole.
 5. The thorough mode gives the fewest pieces that diagonals can, and so never more than the quick mode.
 6. The quick mode leaves no cut that neither a dent nor the limit needs.
