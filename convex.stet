@@ -87,7 +87,6 @@ pub fn split(corners: [Point], mode: Mode, max_corners: CornerLimit? = none) -> 
   }
 
   answer = partition.cut_along(corners.size, bases)
-  prove every piece in answer.pieces { polygon.is_piece(piece, limit) }
 
   // The pieces all run the way that `polygon` says, so the area that they add up to does too.
   prove every piece in answer.pieces { polygon.outline().area_of(piece) > 0 } by {

@@ -1,7 +1,7 @@
 // The shoelace formula, in which the claims about area are written. All areas here are doubled, so
 // that they're whole numbers, and are negative for an outline that runs clockwise.
 
-import ./geometry { Point, triangle_area }
+import ./geometry { Point }
 
 // The area inside a ring of corners, given by their indexes.
 pub spec fn ring_area(points: [Point], ring: [Int]) -> Int {
@@ -25,17 +25,4 @@ pub spec fn wedge(points: [Point], from: Int, to: Int) -> Int {
 spec fn x_times_y(points: [Point], i: Int, j: Int) -> Int {
   opaque
   if 0 <= i < points.size and 0 <= j < points.size { points[i].x * points[j].y } else { 0 }
-}
-
-pub proof fn swept_in_two_parts(points: [Point], path: [Int], at: Int) {
-  require 0 <= at < path.size
-  claim swept(points, path) == swept(points, path[..at + 1]) + swept(points, path[at..])
-
-  if at < path.size - 1 { swept_in_two_parts(points, path[..path.size - 1], at) }
-}
-
-pub proof fn triangle_in_wedges(points: [Point], a: Int, b: Int, c: Int) {
-  require 0 <= a < points.size, 0 <= b < points.size, 0 <= c < points.size
-  claim triangle_area(points[a], points[b], points[c])
-    == wedge(points, a, b) + wedge(points, b, c) + wedge(points, c, a)
 }

@@ -2,7 +2,7 @@
 
 part proofs/convexity
 
-import ./area { ring_area, wedge }
+import ./area { ring_area }
 import ./geometry { Point, are_distinct, lies_between, triangle_area }
 
 // A polygon's corners, and the way round that they run.

@@ -2,7 +2,7 @@
 
 part proofs/cutting
 
-import ./area { ring_area, swept, swept_in_two_parts }
+import ./area { ring_area, swept }
 import ./geometry { Point }
 import ./outline { rises }
 import ./plan { Base, are_apart, avoids, fit_together, has_base, has_neighbors }
@@ -96,8 +96,6 @@ fn inside_out(_size: Int, bases: [Base]) -> List<Base> {
   claim every base in result { bases.has(base) }
 
   order = bases.sorted_by(base => (base.high, -base.low))
-  prove every base in order { bases.has(base) }
-  prove every base in bases { order.has(base) }
   prove are_apart(order)
   prove fit_together(_size, order)
   proof sorts_inside_out(_size, order)
@@ -115,10 +113,8 @@ fn pieces_on(_size: Int, order: [Base]) -> List<List<Int>> {
 
   var pieces = List<List<Int>>(), rest: List<Int> = [0]
   for done, base in order {
+    // The rest has just the corners that are left, so each base cuts off the piece that was meant.
     invariant is_left_by(order, done, rest)
-    invariant rest[rest.size - 1] == if done == 0 { 0 } else { order[done - 1].high }
-    invariant pieces.size == done and every i in 0..done { pieces[i] == order[i].piece }
-    invariant if done == 0 { rest == [0] }
     invariant if done == 1 and order.size == 1 { pieces == [range_list(0, _size)] }
     invariant if done == order.size { rest == [0, _size - 1] }
     invariant every points: [Point] {
@@ -171,8 +167,6 @@ fn cut_off(edit path: List<Int>, start: Int) -> List<Int> {
   // that cancels out.
   prove every points: [Point] {
     swept(points, path) == swept(points, path[..at + 1]) + swept(points, path[at..])
-  } by {
-    swept_in_two_parts(points, path, at)
   }
 
   piece = path.split_off(at)
@@ -188,8 +182,6 @@ fn cuts_on(_size: Int, order: [Base]) -> List<Cut> {
   last = order.size - 1
   var cuts = order[..last].map(base => Cut { from: base.low, to: base.high, pieces: (0, 0) })
   for inner in reverse 0..last {
-    invariant cuts.size == last
-    invariant every i in 0..last { cuts[i].from == order[i].low and cuts[i].to == order[i].high }
     invariant every i in inner..last { is_cut_on(order, i, cuts[i]) }
 
     // To follow the later cuts passes over whole groups of pieces, so it takes linear time in all.

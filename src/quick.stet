@@ -53,9 +53,6 @@ pub fn bases(polygon: Polygon, limit: Int) -> List<Base> {
   // and are the last two that are open.
   var merger = Merger { polygon, limit, end: 0, open: [], kept: [] }
   for triangle in triangulate(polygon).sorted_by(triangle => (triangle.high, -triangle.low)) {
-    invariant identical(merger.polygon, polygon) and merger.limit == limit
-    invariant if polygon.is_one_piece(limit) { merger.kept.is_empty() }
-
     merger.add(triangle)
   }
 

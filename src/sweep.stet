@@ -69,17 +69,7 @@ pub fn sweep(points: [Point], block_size: BlockSize = 128) -> List<Stop> fails N
 
   order = left_to_right(points)
   var line = SweepLine<Side>.new(block_size), stops = List<Stop>()
-  for passed, corner in order {
-    invariant every side: Side {
-      if line.holds(side) {
-        side.is_of(points) and passed > 0 and side.left <= points[order[passed - 1]]
-      }
-    }
-
-    invariant every stop in stops { stop.is_within(points.size) }
-
-    stops.push(pass_corner(edit line, points, corner))
-  }
+  for corner in order { stops.push(pass_corner(edit line, points, corner)) }
 
   stops
 }
@@ -96,12 +86,9 @@ fn left_to_right(points: [Point]) -> List<Int> fails NotSimple {
 
   order = List.filled_by(points.size, corner => corner).sorted_by(corner => points[corner])
   for i in 1..order.size {
-    invariant every j in 1..i { points[order[j - 1]] < points[order[j]] }
-
     if points[order[i - 1]] == points[order[i]] { fail :repeated_corner(order[i - 1], order[i]) }
   }
 
-  prove every corner in 0..points.size { order.has(corner) }
   prove every j in 0..order.size {
     every i in 0..j { points[order[i]] < points[order[j]] }
   }

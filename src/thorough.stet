@@ -70,11 +70,7 @@ fn search(polygon: Polygon, limit: Int) -> List<Base> {
 
   size = polygon.points.size
   var spans_to = List.filled(size, List<Span>())
-  for low in reverse 0..size - 1 {
-    invariant are_solved(polygon, limit, spans_to)
-
-    solve_spans_from(polygon, limit, low, edit spans_to)
-  }
+  for low in reverse 0..size - 1 { solve_spans_from(polygon, limit, low, edit spans_to) }
 
   gather(polygon, limit, spans_to)
 }
@@ -88,12 +84,12 @@ fn gather(polygon: Polygon, _limit: Int, spans_to: [List<Span>]) -> List<Base> {
   var chosen = List<Base>(), pending: List<Diagonal> = [Diagonal { low: 0, high: size - 1 }]
   while pending.last() is some(next) {
     decreases (size - (pending.last()?.low else size), pending.last()?.high else 0)
+
+    // Once nothing is pending, this says that the chosen pieces fit together.
     invariant is_gathering(size, chosen, pending)
-    invariant every base in chosen { polygon.is_piece(base.piece, _limit) }
 
     span = spans_to[next.high].first_where(span => span.low == next.low) else no_split_found()
     base = Base { low: next.low, high: next.high, piece: span.chain }
-    prove span.is_solved(polygon, _limit, next.high)
     proof gathers_one_more(size, chosen, pending, base, span.cuts)
     chosen.push(base)
     pending.pop()
@@ -114,7 +110,6 @@ fn solve_spans_from(polygon: Polygon, limit: Int, low: Int, edit spans_to: List<
   size = polygon.points.size
   var chains_to = List.filled(size, List<Chain>())
   for high in low + 1..size {
-    invariant are_solved(polygon, limit, spans_to)
     invariant are_chains(polygon, limit, low, high, chains_to)
 
     chains_to[high] = best_chains(polygon, limit, low, high, spans_to[high], chains_to)

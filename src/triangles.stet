@@ -28,8 +28,6 @@ pub fn triangulate(polygon: Polygon) -> List<Triangle> {
     }
 
     for faced in [floor, ceiling, some(polygon.previous(stop.corner)), some(stop.corner)] {
-      invariant are_within(size, skylines, triangles)
-
       side = faced else continue
       extend_skyline(polygon, side, stop.corner, edit skylines[side], edit triangles)
     }

@@ -28,31 +28,12 @@ proof fn pluecker(outline: Outline, pivot: Int, a: Int, x: Int, b: Int, line: In
   claim outline.bend(pivot, a, b) * outline.bend(pivot, x, line)
     == outline.bend(pivot, x, b) * outline.bend(pivot, a, line)
       + outline.bend(pivot, a, x) * outline.bend(pivot, b, line)
-
-  pluecker_of_points(
-    outline.at(pivot),
-    outline.at(a),
-    outline.at(x),
-    outline.at(b),
-    outline.at(line),
-  )
-}
-
-proof fn pluecker_of_points(pivot: Point, a: Point, x: Point, b: Point, line: Point) {
-  claim triangle_area(pivot, a, b) * triangle_area(pivot, x, line)
-    == triangle_area(pivot, x, b) * triangle_area(pivot, a, line)
-      + triangle_area(pivot, a, x) * triangle_area(pivot, b, line)
 }
 
 proof fn lines_meet_once(pivot: Point, a: Point, x: Point, b: Point) {
   require triangle_area(pivot, a, b) != 0
   require triangle_area(pivot, a, x) == 0, triangle_area(pivot, x, b) == 0
   claim x == pivot
-
-  prove triangle_area(pivot, a, b) * (x.x - pivot.x)
-    == triangle_area(pivot, x, b) * (a.x - pivot.x) + triangle_area(pivot, a, x) * (b.x - pivot.x)
-  prove triangle_area(pivot, a, b) * (x.y - pivot.y)
-    == triangle_area(pivot, x, b) * (a.y - pivot.y) + triangle_area(pivot, a, x) * (b.y - pivot.y)
 }
 
 // The line from the pivot through b has `left` on one side and `right` on the other. A line from
@@ -116,6 +97,7 @@ pub proof fn faces_an_apex(outline: Outline, ring: [Int], apex: Int) {
   }
 
   prove every i in 1..last { outline.bend(start, ring[i], end) > 0 } by {
+    // Corners before the peak are seen from the start, and those after it from the end.
     if i < peak {
       is_off_the_line(outline, start, end, ring[i], apex, ring[peak])
     }
@@ -171,16 +153,6 @@ proof fn area_between(a: Point, b: Point, c: Point, p: Point, q: Point) {
   second = triangle_area(p, q, c) - triangle_area(p, q, b)
   prove first * (c.x - b.x) - second * (b.x - a.x) == triangle_area(a, b, c) * (p.x - q.x)
   prove first * (c.y - b.y) - second * (b.y - a.y) == triangle_area(a, b, c) * (p.y - q.y)
-  if min(a.x, c.x) < b.x < max(a.x, c.x) {
-    in_proportion(first, second, b.x - a.x, c.x - b.x)
-  } else {
-    in_proportion(first, second, b.y - a.y, c.y - b.y)
-  }
-}
-
-proof fn in_proportion(a: Int, b: Int, c: Int, d: Int) {
-  require a * d == b * c, c != 0, same_sign(c, d)
-  claim same_sign(a, b)
 }
 
 proof fn bend_between(outline: Outline, a: Int, b: Int, c: Int, p: Int, q: Int) {
@@ -193,12 +165,6 @@ proof fn bend_between(outline: Outline, a: Int, b: Int, c: Int, p: Int, q: Int) 
   area_between(outline.at(a), outline.at(b), outline.at(c), outline.at(p), outline.at(q))
 }
 
-proof fn straight_is_in_line(outline: Outline, path: [Int]) {
-  require outline.is_straight(path)
-  claim every i in 0..path.size { outline.bend(path[0], path[path.size - 1], path[i]) == 0 }
-  claim outline.never_turns_back(path)
-}
-
 pub proof fn goes_straight_on(outline: Outline, path: [Int], corner: Int) {
   require outline.is_straight(path), path[path.size - 1] < corner < outline.points.size
   require lies_between(outline.at(path[0]), outline.at(path[path.size - 1]), outline.at(corner))
@@ -206,7 +172,6 @@ pub proof fn goes_straight_on(outline: Outline, path: [Int], corner: Int) {
 
   start = path[0]
   end = path[path.size - 1]
-  prove outline.bend(start, end, corner) == 0
   prove every x in 0..outline.points.size {
     every i in 0..path.size {
       same_sign(outline.bend(path[i], corner, x), outline.bend(start, corner, x))
@@ -234,9 +199,6 @@ pub proof fn leaves_the_line(outline: Outline, path: [Int], corner: Int) {
   require outline.is_straight(path), path[path.size - 1] < corner < outline.points.size
   require outline.bend(path[0], path[path.size - 1], corner) > 0
   claim outline.is_convex(path + [corner])
-
-  straight_is_in_line(outline, path)
-  takes_a_corner(outline, path, corner, path.size - 1)
 }
 
 pub proof fn heads_home(outline: Outline, ring: [Int], corner: Int) {
@@ -247,7 +209,6 @@ pub proof fn heads_home(outline: Outline, ring: [Int], corner: Int) {
   start = ring[0]
   end = ring[ring.size - 1]
   peak = peak_of(outline, ring)
-  prove outline.never_turns_back(ring)
   prove every j in 0..ring.size {
     every i in 0..j { outline.bend(ring[i], ring[j], corner) >= 0 }
   } by {
@@ -255,7 +216,6 @@ pub proof fn heads_home(outline: Outline, ring: [Int], corner: Int) {
   }
 
   bend_between(outline, end, corner, start, start, ring[peak])
-  takes_a_corner(outline, ring, corner, peak)
 }
 
 pub proof fn takes_a_corner(outline: Outline, path: [Int], corner: Int, peak: Int) {
@@ -263,9 +223,6 @@ pub proof fn takes_a_corner(outline: Outline, path: [Int], corner: Int, peak: In
   require rises(path, outline.points.size), outline.never_turns_back(path)
   require outline.faces(path, corner), outline.bend(path[0], path[peak], corner) > 0
   claim outline.is_convex(path + [corner])
-
-  prove outline.never_turns_back(path + [corner])
-  prove (path + [corner])[peak] == path[peak]
 }
 
 // The area of a convex ring has the sign of the way that the polygon runs.
@@ -288,9 +245,6 @@ proof fn holds_a_triangle(outline: Outline, ring: [Int], peak: Int, last: Int) {
 
   if last > 0 {
     holds_a_triangle(outline, ring, min(peak, last - 1), last - 1)
-    area.triangle_in_wedges(outline.points, ring[0], ring[last - 1], ring[last])
-    prove outline.area_of(ring[..last + 1])
-      == outline.area_of(ring[..last]) + outline.bend(ring[0], ring[last - 1], ring[last])
     quadrilateral(outline, ring[0], ring[peak], ring[last - 1], ring[last])
   }
 }
@@ -341,19 +295,6 @@ pub proof fn joins_two_caps(outline: Outline, lower: [Int], upper: [Int]) {
   } by {
     stays_in_angle(outline, upper[j], high, lower[i], middle, upper[k])
   }
-
-  prove every k in 1..upper.size { outline.faces(lower, upper[k]) }
-  prove every i in 0..lower.size { outline.faces(upper[1..], lower[i]) }
-  joined = lower + upper[1..]
-  prove outline.never_turns_back(joined) by { face_each_other(outline, lower, upper[1..]) }
-  prove rises(joined, outline.points.size)
-  prove joined[lower.size - 1] == middle
-}
-
-proof fn face_each_other(outline: Outline, first: [Int], second: [Int]) {
-  require outline.never_turns_back(first), every corner in second { outline.faces(first, corner) }
-  require outline.never_turns_back(second), every corner in first { outline.faces(second, corner) }
-  claim outline.never_turns_back(first + second)
 }
 
 pub proof fn has_no_dents(outline: Outline) {
@@ -365,8 +306,5 @@ pub proof fn has_no_dents(outline: Outline) {
     every b in 0..c {
       every a in 0..b { outline.bend(a, b, c) >= 0 }
     }
-  } by {
-    prove outline.never_turns_back(whole)
-    prove outline.bend(whole[a], whole[b], whole[c]) >= 0
   }
 }

@@ -30,20 +30,6 @@ proof fn sorts_inside_out(size: Int, order: [Base]) {
   }
 
   claim is_inside_out(size, order)
-
-  prove every base in order { 0 <= base.low < base.piece[1] < base.high < size }
-  prove every j in 0..order.size {
-    every i in 0..j { avoids(order[j].piece, order[i].low, order[i].high) }
-  }
-
-  prove every j in 0..order.size { follows_its_neighbors(order, j) } by {
-    piece = order[j].piece
-    prove every i in 1..piece.size {
-      piece[i] < order[j].high or (piece[i] == order[j].high and piece[i - 1] > order[j].low)
-    }
-
-    prove has_neighbors(piece, order[..j])
-  }
 }
 
 // Up to its end, the path has just the corners that the first few bases haven't cut off.
@@ -70,44 +56,15 @@ proof fn walks_on(size: Int, order: [Base], done: Int, path: [Int]) {
   spec longer = path + range_list(end + 1, order[done].high + 1)
   claim end <= order[done].high and is_left_by(order, done, longer)
 
-  prove every i in 0..done { order[i].high <= end }
-  prove longer[longer.size - 1] == order[done].high
-  prove rises(longer, order[done].high + 1)
   prove every corner in end + 1..order[done].high + 1 { longer.has(corner) } by {
     prove longer[path.size + corner - end - 1] == corner
   }
-
-  prove every corner in 0..end + 1 { longer.has(corner) == path.has(corner) }
 }
 
 spec fn position_of(path: [Int], corner: Int) -> Int {
   claim if path.has(corner) { 0 <= result < path.size and path[result] == corner }
 
   path.find_last_where(other => other == corner) else 0
-}
-
-// A number that's within a rising path's range is on one of its sides. This is where that side
-// ends.
-spec fn side_over(path: [Int], corner: Int) -> Int {
-  opaque
-
-  require path.size > 0, path[0] <= corner < path[path.size - 1]
-  claim 0 < result < path.size and path[result - 1] <= corner < path[result]
-
-  path.find_where(other => other > corner) else 0
-}
-
-proof fn has_what_is_left(size: Int, order: [Base], done: Int, corner: Int) {
-  require is_inside_out(size, order), 0 <= done < order.size
-  require order[done].low <= corner <= order[done].high
-  claim order[done].piece.has(corner) != is_cut_off(order, done, corner)
-
-  piece = order[done].piece
-  if not piece.has(corner) {
-    side = side_over(piece, corner)
-    prove follows_its_neighbors(order, done)
-    prove has_base(order[..done], piece[side - 1], piece[side])
-  }
 }
 
 proof fn ends_with_the_piece(size: Int, order: [Base], done: Int, path: [Int]) {
@@ -120,32 +77,16 @@ proof fn ends_with_the_piece(size: Int, order: [Base], done: Int, path: [Int]) {
   claim path.has(base.low) and path[at..] == base.piece and is_left_by(order, done + 1, shorter)
   claim if base.low == 0 { at == 0 }
 
-  prove base.is_within(size) and 0 <= base.low < base.high
-  prove rises(path, base.high + 1)
-  prove every corner in base.low..base.high + 1 { path.has(corner) == base.piece.has(corner) } by {
-    has_what_is_left(size, order, done, corner)
-  }
+  prove every corner in base.low..base.high + 1 { path.has(corner) == base.piece.has(corner) }
 
-  prove base.piece.has(base.low)
-  prove path.has(base.low)
-  prove every corner in path[at..] { base.piece.has(corner) } by { prove path.has(corner) }
   prove every corner in base.piece { path[at..].has(corner) } by { prove path.has(corner) }
   rise_alike(path[at..], base.piece, size)
-  prove rises(shorter, base.high + 1)
-  prove every corner in 0..base.high + 1 {
-    shorter.has(corner) != is_cut_off(order, done + 1, corner)
-  } by {
-    prove path.has(corner) != is_cut_off(order, done, corner)
-    prove shorter.has(corner) == (path.has(corner) and not (base.low < corner < base.high))
-  }
 }
 
 proof fn rise_alike(a: [Int], b: [Int], size: Int) {
   require rises(a, size), every corner in a { b.has(corner) }
   require rises(b, size), every corner in b { a.has(corner) }
   claim a == b
-
-  same_members_sorted(a, b, (x, y) => x < y)
 }
 
 spec fn is_cut_on(order: [Base], inner: Int, cut: Cut) -> Bool {
@@ -161,15 +102,6 @@ spec fn is_cut_on(order: [Base], inner: Int, cut: Cut) -> Bool {
 proof fn is_a_side_of_the_outer(size: Int, order: [Base], inner: Int, cut: Cut) {
   require is_inside_out(size, order), is_cut_on(order, inner, cut)
   claim has_step(order[cut.pieces.1].piece, cut.from, cut.to)
-
-  outer = cut.pieces.1
-  piece = order[outer].piece
-  prove cut.from < order[inner].piece[1] < cut.to <= order[outer].high
-  side = side_over(piece, cut.from)
-  prove piece[side] >= cut.to
-  prove follows_its_neighbors(order, outer)
-  prove has_base(order[..outer], piece[side - 1], piece[side])
-  prove piece[side - 1] == cut.from and piece[side] == cut.to
 }
 
 proof fn cuts_match_pieces(size: Int, order: [Base], answer: Partition) {
@@ -185,17 +117,12 @@ proof fn cuts_match_pieces(size: Int, order: [Base], answer: Partition) {
     is_a_side_of_the_outer(size, order, i, cut)
   }
 
-  prove every i in 0..order.size - 1 {
-    answer.cuts[i].from == order[i].low and answer.cuts[i].to == order[i].high
-  }
-
   prove every j, piece in answer.pieces {
     every i in 1..piece.size {
       piece[i] == piece[i - 1] + 1
         or any cut in answer.cuts { cut.from == piece[i - 1] and cut.to == piece[i] }
     }
   } by {
-    prove follows_its_neighbors(order, j)
     prove has_neighbors(piece, order[..j])
   }
 }

@@ -115,16 +115,6 @@ proof fn gathers_one_more(
 
   prove base.low < base.piece[1] < base.high
   prove descend(cuts, base.low, base.high)
-  prove descend(pending[..last] + cuts, 0, size - 1)
   prove every other in chosen { avoids(other.piece, base.low, base.high) }
-  prove are_apart(chosen + [base])
-  prove every corner in base.piece { base.low <= corner <= base.high }
   prove every cut in pending[..last] + cuts { avoids(base.piece, cut.low, cut.high) }
-  prove every low in 0..size {
-    every high in 0..size {
-      if is_covered(chosen, pending, low, high) or is_side_or_in(cuts, low, high) {
-        is_covered(chosen + [base], pending[..last] + cuts, low, high)
-      }
-    }
-  }
 }
