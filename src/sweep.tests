@@ -95,6 +95,7 @@ test "a comb that fills several blocks is judged rightly, whichever corner is nu
     moved[corner] = Point { x: point.x + rng.below(5) - 2, y: point.y + rng.below(5) - 2 }
     expect is_judged_rightly(moved)
     verdicts.push(verdict(moved, 128))
+    expect verdicts.last() == verdict(moved, 1000)  // One block of this size holds every side.
   }
 
   expect verdicts.any(seen => seen is :accepted(_))
