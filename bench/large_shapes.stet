@@ -4,7 +4,7 @@ import convex { Point }
 import math { tau }
 import random
 
-pub type Shape = bowl | dented_bowl | star | comb | spiral
+pub type Shape = bowl | dented_bowl | star | comb | slanted_comb | spiral
 
 pub fn Shape.corners(self, size: Int) -> List<Point> {
   var rng = random.new(1)
@@ -18,9 +18,12 @@ fn corner_of(shape: Shape, index: Int, size: Int, edit rng: random.Rng) -> Point
     :bowl => Point { x: index, y: index * index }
     :dented_bowl => Point { x: index, y: index * index + if is_end { 0 } else { rng.below(3) } }
 
-    // A vertical line crosses nearly all the sides, which is the sweep's worst case.
+    // A vertical line crosses nearly all the sides.
     :comb => Point { x: if is_end { 0 } else { 1 + index % 2 }, y: index }
     :star => polar(1e9 * (1.0 + rng.float()), F64(index) / F64(size))
+
+    // Each tooth is met below all those before it, which is the sweep's worst case.
+    :slanted_comb => Point { x: if is_end { 1 } else { -index * (index % 2) }, y: index }
 
     // It goes out along one wall and back along the other, with 16 corners to a turn.
     :spiral => {

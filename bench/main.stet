@@ -18,7 +18,8 @@ fn read_job() -> Job? {
 
 fn main() -> u8 {
   job = read_job() else {
-    Log.line("usage: bench bowl|dented_bowl|star|comb|spiral CORNERS quick|thorough [LIMIT]")
+    Log.line("usage: bench SHAPE CORNERS quick|thorough [LIMIT]")
+    Log.line("shapes: bowl, dented_bowl, star, comb, slanted_comb, spiral")
     return 2
   }
 
