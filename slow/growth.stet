@@ -12,10 +12,15 @@ fn ms_per_million(shape: Shape, millions: Int) -> Int {
 }
 
 fn main() -> u8 {
-  small = ms_per_million(:slanted_comb, 1)
-  large = ms_per_million(:slanted_comb, 16)
-  Console.print("a million corners take {small} ms alone, and {large} ms among 16")
+  var keeps_up = true
+  for shape in Shape.all {
+    small = ms_per_million(shape, 1)
+    large = ms_per_million(shape, 16)
+    Console.print("{shape.name}: a million corners take {small} ms alone, and {large} ms among 16")
 
-  // Work that grew with the square would take 16 times as long. Cache misses cost up to twice.
-  if large <= 4 * small { 0 } else { 1 }
+    // Work that grew with the square would take 16 times as long. Cache misses cost up to twice.
+    if large > 4 * small { keeps_up = false }
+  }
+
+  if keeps_up { 0 } else { 1 }
 }
