@@ -72,7 +72,7 @@ Two steps aren't proved to work. A call that needs one checks it, and would pani
 | What | Compared with | On |
 |-|-|-|
 | Pieces and cuts | Plain geometry (tests/model.tests) | Every polygon on a 3 by 3 grid, and random ones of up to about 300 corners, many with corners that line up |
-| Pieces and cuts | A check in linear time (tests/audit.stet) | The same, and five shapes of up to a million corners |
+| Pieces and cuts | A check in linear time (tests/audit.stet) | The same, and six shapes of up to a million corners |
 | The fewest pieces | An exhaustive search | The grid, and random polygons of up to about 20 corners |
 | The fewest pieces | A plainer dynamic program | The same, and five polygons of about 300 corners, each under five limits and none |
 | The fewest pieces | Its own count from other first corners | A nearly convex polygon of 200 corners, which is too slow for either model |

@@ -1,6 +1,7 @@
 // A list from the bottom up, with a cursor in the gap between two items. It's kept in blocks, so
-// that a change in the middle of a long one moves only a few items.
+// that a change in the middle of a long one moves about the cube root of its items, on average.
 
+// How many items a block can hold, until there are very many blocks.
 pub type BlockSize = Int where it >= 1
 
 // Only the last block can have the cursor after its last item.
@@ -57,7 +58,9 @@ pub fn SweepLine.insert_above(edit self, item: T) {
   }
 
   @blocks[@block].insert(@index, item)
-  if @blocks[@block].size <= @block_size { return }
+
+  // To split a block shifts all the later ones, so the more there are, the larger they may grow.
+  if @blocks[@block].size <= max(@block_size, @blocks.size.isqrt()) { return }
 
   half = @blocks[@block].size / 2
   upper = @blocks[@block].split_off(half)
