@@ -66,14 +66,17 @@ fn expect_sound(corners: [Point], limit: CornerLimit?, answer: Partition) {
 
 const limits: List<CornerLimit?> = [none, 3, 4, 5, 6, 8]
 
-fn expect_rules(corners: [Point], limit: CornerLimit?) {
+// The exhaustive search is too slow for large polygons, and for ones with large pieces.
+fn expect_rules(corners: [Point], limit: CornerLimit?, is_exhaustive: Bool = true) {
   quickly = split(corners, :quick, limit)
   thoroughly = split(corners, :thorough, limit)
   expect_sound(corners, limit, quickly)
   expect_sound(corners, limit, thoroughly)
   expect thoroughly.pieces.size <= quickly.pieces.size
-  expect thoroughly.pieces.size == model.fewest_pieces(corners, limit else Int.max_value())
   expect thoroughly.pieces.size == model.fewest_pieces_by_table(corners, limit)
+  if is_exhaustive {
+    expect thoroughly.pieces.size == model.fewest_pieces(corners, limit else Int.max_value())
+  }
 }
 
 test "the rules hold for every polygon on a 3 by 3 grid" {
@@ -108,6 +111,22 @@ test "the rules hold for polygons that are nearly convex" {
   }
 }
 
+test "the rules hold under every limit, up to the polygon's own size" {
+  set_time_limit(120s)
+  var rng = random.new(each(0..20))
+  corners = shapes.chipped_bowl(edit rng, 20 + rng.below(10))
+  for limit in 3..=corners.size { expect_rules(corners, limit, is_exhaustive: false) }
+}
+
+// Here the search has to tell apart unfinished pieces that both have plenty of room left. Only one
+// random bowl in thousands needs that.
+test "the thorough mode finds the fewest pieces when a roomy limit only just allows them" {
+  var bowl = List.filled_by(26, x => Point { x, y: x * x })
+  bowl[1].y += 5
+  bowl[21].y += 9
+  expect split(bowl[20..] + bowl[..20], :thorough, max_corners: 11).pieces.size == 3
+}
+
 type LargeShape = low_cave | high_cave | bowls | winding | straight_cornered
 
 test "the rules hold for polygons of some 300 corners" {
@@ -124,12 +143,7 @@ test "the rules hold for polygons of some 300 corners" {
     }
   }
 
-  for limit in limits {
-    thoroughly = split(corners, :thorough, limit)
-    expect_sound(corners, limit, split(corners, :quick, limit))
-    expect_sound(corners, limit, thoroughly)
-    expect thoroughly.pieces.size == model.fewest_pieces_by_table(corners, limit)
-  }
+  for limit in limits { expect_rules(corners, limit, is_exhaustive: false) }
 }
 
 test "stretching a polygon across all of Int's range doesn't change its pieces" (

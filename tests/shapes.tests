@@ -67,6 +67,18 @@ pub fn dented_bowl(edit rng: random.Rng, size: Int) -> List<Point> {
   })
 }
 
+// A bowl with up to three dents, which starts anywhere. Its pieces can have most of its corners.
+pub fn chipped_bowl(edit rng: random.Rng, size: Int) -> List<Point> {
+  var corners = List.filled_by(size, x => Point { x, y: x * x })
+  for _ in 0..3 {
+    x = 1 + rng.below(size - 2)
+    corners[x].y = x * x + rng.below(size - 2)
+  }
+
+  tail = corners.split_off(rng.below(size))
+  tail + corners
+}
+
 // A comb with teeth of random lengths, which point right. A vertical line through its middle
 // crosses every side but one.
 pub fn ragged_comb(edit rng: random.Rng, teeth: Int) -> List<Point> {
