@@ -127,6 +127,14 @@ test "the thorough mode finds the fewest pieces when a roomy limit only just all
   expect split(bowl[20..] + bowl[..20], :thorough, max_corners: 11).pieces.size == 3
 }
 
+// The search has 31 equally good ways to start the spike's piece, and only one can be finished.
+test "the thorough mode finds the one corner that lets every piece have four" {
+  corners = shapes.bowl_with_spike(30, aimed_from: 2 * each(0..=30))
+  answer = split(corners, :thorough, max_corners: 4)
+  expect_sound(corners, 4, answer)
+  expect answer.pieces.all(piece => piece.size == 4)
+}
+
 type LargeShape = low_cave | high_cave | bowls | winding | straight_cornered
 
 test "the rules hold for polygons of some 300 corners" {

@@ -79,6 +79,15 @@ pub fn chipped_bowl(edit rng: random.Rng, size: Int) -> List<Point> {
   tail + corners
 }
 
+// A bowl of `2 * radius + 1` corners, with a thin spike in its lid. Of the bowl's corners, the
+// spike's tip can only see the one that it's aimed from, counting from the left.
+pub fn bowl_with_spike(radius: Int, aimed_from: Int) -> List<Point> {
+  bowl = List.filled_by(2 * radius + 1, i => i - radius).map(x => Point { x: 99 * x, y: x * x })
+  lid = radius * radius + 1
+  tip = Point { x: -bowl[aimed_from].x, y: 2 * lid - bowl[aimed_from].y }
+  [Point { x: -1, y: lid }] + bowl + [Point { x: 1, y: lid }, tip]
+}
+
 // A comb with teeth of random lengths, which point right. A vertical line through its middle
 // crosses every side but one.
 pub fn ragged_comb(edit rng: random.Rng, teeth: Int) -> List<Point> {
