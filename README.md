@@ -76,7 +76,6 @@ Two steps aren't proved to work. A call that needs one checks it, and would pani
 | The fewest pieces | An exhaustive search | The grid, and random polygons of up to about 20 corners |
 | The fewest pieces | A plainer dynamic program | The same, and five polygons of about 300 corners, each under five limits and none |
 | The fewest pieces | A plainer dynamic program | Nearly convex polygons of 20 to 29 corners, under every limit |
-| The fewest pieces | Its own count from other first corners | A nearly convex polygon of 200 corners, which is too slow for either model |
-| The fewest pieces | A count worked out by hand | A peanut of 1,002 corners, and spiked bowls of 64 where the search has to keep 31 choices open |
+| The fewest pieces | A count worked out by hand | A nearly convex polygon of 200 corners, a peanut of 1,002, and spiked bowls of 64 where the search has to keep 31 choices open |
 | Refusals | A test of every two sides | Every outline of up to 6 corners on the grid, random ones of up to 25, and combs of 401 that fill several blocks of the sweep line |
 | Refusals | A planted repeat, touch or crossing | A comb of a million corners |

@@ -4,23 +4,6 @@ import convex { CornerLimit, Point }
 import /bench/large_shapes { Shape }
 import /tests/audit
 
-fn audited_count(corners: [Point], limit: CornerLimit?) -> Int {
-  answer = convex.split(corners, :thorough, limit)
-  Console.print("{corners.size} corners: {answer.pieces.size} pieces")
-  if audit.find_flaw(corners, limit else corners.size, answer) is some(flaw) { panic(flaw.name) }
-  answer.pieces.size
-}
-
-// The fewest pieces can't depend on where an outline starts, though that gives the search other
-// spans.
-fn expect_same_count_from_any_start() {
-  bowl = Shape.dented_bowl.corners(200)
-  outlines = [bowl, bowl.reversed(), bowl[70..] + bowl[..70], bowl[141..] + bowl[..141]]
-  if Set.of(outlines.map(corners => audited_count(corners, limit: 6))).size != 1 {
-    panic("the fewest pieces depend on where the outline starts")
-  }
-}
-
 // Two convex lobes of 502 corners each, which share the two dents at the waist.
 fn peanut() -> List<Point> {
   heights = List.filled_by(501, i => i - 250)
@@ -33,11 +16,19 @@ fn expect_search_to_find(expected: Int, corners: [Point], limit: CornerLimit?) {
     panic("the quick mode does as well, so this no longer tests the search")
   }
 
-  if audited_count(corners, limit) != expected { panic("expected {expected} pieces") }
+  answer = convex.split(corners, :thorough, limit)
+  Console.print("{corners.size} corners: {answer.pieces.size} pieces")
+  if audit.find_flaw(corners, limit else corners.size, answer) is some(flaw) { panic(flaw.name) }
+  if answer.pieces.size != expected { panic("expected {expected} pieces") }
 }
 
 fn main() {
-  expect_same_count_from_any_start()
+  // Any split makes 198 triangles' worth, and a piece of 6 corners holds 4 of them. Each first
+  // corner gives the search other spans.
+  bowl = Shape.dented_bowl.corners(200)
+  for corners in [bowl, bowl.reversed(), bowl[70..] + bowl[..70], bowl[141..] + bowl[..141]] {
+    expect_search_to_find(50, corners, limit: 6)
+  }
 
   // One cut mends both dents. Each lobe is 500 triangles' worth, and 102 corners hold 100.
   expect_search_to_find(2, peanut(), limit: none)
