@@ -8,7 +8,11 @@ expect sweep(outline([(0, 0), (1, 0), (0, 1), (0, 0)])) fails :repeated_corner(0
 expect sweep(outline([(0, 0), (1, 1), (2, 2)])) fails :corner_on_side(1, 2)
 expect sweep(outline([(0, 0), (4, 0), (4, 4), (2, 0), (0, 4)])) fails :corner_on_side(3, 0)
 expect sweep(outline([(0, 0), (2, 2), (2, 0), (0, 2)])) fails :crossing_sides(0, 2)
+
+expect "{NotSimple.too_few_corners}" == "a polygon needs at least 3 corners"
+expect "{NotSimple.repeated_corner(0, 3)}" == "corners 0 and 3 are in the same place"
 expect "{NotSimple.corner_on_side(3, 0)}" == "corner 3 lies on the side after corner 0"
+expect "{NotSimple.crossing_sides(0, 2)}" == "the sides after corners 0 and 2 cross"
 
 test "each stop names the sides below and above its corner" {
   expect sweep(outline([(0, 0), (1, -1), (3, 0), (2, 1)])) == [
