@@ -2,8 +2,10 @@
 
 ## Open questions about the spec
 - **Does a straight corner (180°) count toward the limit?** We say yes. It isn't a dent, and a piece lists every corner on its outline, so the limit bounds the length of the list that an engine is given. A caller who doesn't want them counted can drop them first.
-- **How small is a "small input" for the thorough mode?** The spec gives no number, so nothing is refused for its size, and the mode never falls back to a quick answer that might not be the fewest. README.md gives timings.
+- **How small is a "small input" for the thorough mode?** The spec gives no number, so nothing is refused for its size, and the mode never falls back to a quick answer that might not be the fewest. So a nearly convex polygon under a tight limit takes milliseconds at 100 corners, but minutes at 1,000, as README.md shows. The alternative is to refuse one above a size that the owner picks.
 - **May an outline touch itself, or repeat its first corner at the end?** We say no, since it isn't then a simple polygon, and an index for that place would be ambiguous.
+- **Do programs in other languages need to import it?** We say no, so only Stet programs can. To mark `split` as an `export fn` would offer it to Python, C and Rust too, and each would then need its own tests and releases.
+- **Should thin pieces be avoided?** We say no, since the spec only asks for few pieces. But some collision engines reject slivers. A preference for fatter pieces could only break ties in the thorough mode, which has to give the fewest.
 
 ## Rules that must always hold
 1. No piece has a dent, and none is flat. Each goes round once, the way that my polygon does.

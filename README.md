@@ -68,6 +68,7 @@ Two steps aren't proved to work. A call that needs one checks it, and would pani
 - Every outline that crosses itself, or has a corner on another side, is refused.
 - The pieces don't overlap, and each cut stays inside the polygon. For a simple polygon that follows from what's proved, but the prover hasn't checked that step.
 - The thorough mode's count is the fewest possible, and neither mode leaves a cut that could be removed.
+- The quick mode's time grows about as fast as the polygon. slow/growth.stet checks that up to 16 million corners. It takes minutes, so it's run by hand.
 
 | What | Compared with | On |
 |-|-|-|
