@@ -8,8 +8,8 @@ import ./src/area { ring_area }
 import ./src/geometry { are_distinct }
 import ./src/outline { Outline, has_area }
 import ./src/partition
-import ./src/polygon { Polygon }
 import ./src/quick
+import ./src/solid { Solid }
 import ./src/sweep
 import ./src/thorough
 
@@ -79,14 +79,16 @@ pub fn split(corners: [Point], mode: Mode, max_corners: CornerLimit? = none) -> 
   claim terminates
   claim never panics except [quick.bad_triangles, thorough.no_split_found]
 
-  polygon = Polygon(corners)
+  solid = Solid(corners)
   limit: Int = max_corners else corners.size
   bases = match mode {
-    :quick => quick.bases(polygon, limit)
-    :thorough => thorough.bases(polygon, limit)
+    :quick => quick.bases(solid, limit)
+    :thorough => thorough.bases(solid, limit)
   }
 
   answer = partition.cut_along(corners.size, bases)
+
+  spec polygon = solid.polygon
 
   // The pieces all run the way that `polygon` says, so the area that they add up to does too.
   prove every piece in answer.pieces { polygon.outline().area_of(piece) > 0 } by {

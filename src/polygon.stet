@@ -1,16 +1,11 @@
-// An outline that's known to be a simple polygon. Its corners are named by their indexes.
+// Corners that are named by their indexes, and the way round that pieces of them have to run. Two
+// corners may be in the same place.
 
-import ./geometry { Point, Turn, are_distinct }
+import ./geometry { Point, Turn }
 import ./outline { Outline }
-import ./sweep { NotSimple, Stop }
 
-pub type Polygon {
-  pub readonly points: [Point],
-  pub readonly stops: List<Stop>,
-  pub readonly is_counterclockwise: Bool,
-}
-  claim @points.size >= 3 and are_distinct(@points)
-  claim every stop in @stops { stop.is_within(@points.size) }
+pub type Polygon { pub readonly points: [Point], pub readonly is_counterclockwise: Bool }
+  claim @points.size >= 3
 
 pub spec fn Polygon.outline(self) -> Outline {
   Outline { points: @points, is_counterclockwise: @is_counterclockwise }
@@ -25,30 +20,10 @@ pub spec fn Polygon.is_one_piece(self, limit: Int) -> Bool {
   @is_piece(range_list(0, @points.size), limit)
 }
 
-pub fn Polygon.new(points: [Point]) -> Polygon fails NotSimple {
-  claim if succeeds { result.points == points }
-  claim if fails fault { sweep.has_fault(points, fault) }
+pub fn Polygon.new(points: [Point], is_counterclockwise: Bool) -> Polygon {
+  proved require points.size >= 3
 
-  stops = sweep.sweep(points)
-
-  // The leftmost corner can't be a dent or straight, so it turns the way that the polygon runs.
-  leftmost = stops[0].corner
-  before = points[(leftmost - 1).floor_mod(points.size)]
-  after = points[(leftmost + 1) % points.size]
-  turn = geometry.turn(before, points[leftmost], after)
-  Polygon { points, stops, is_counterclockwise: turn > 0 }
-}
-
-pub fn Polygon.previous(self, corner: Int) -> Int {
-  require 0 <= corner < @points.size
-
-  (corner - 1).floor_mod(@points.size)
-}
-
-pub fn Polygon.next(self, corner: Int) -> Int {
-  require 0 <= corner < @points.size
-
-  (corner + 1) % @points.size
+  Polygon { points, is_counterclockwise }
 }
 
 // Is positive if the path through three corners turns the way that the polygon runs, and negative
@@ -70,10 +45,4 @@ pub fn Polygon.is_dent(self, a: Int, b: Int, c: Int) -> Bool {
 
 pub spec fn Polygon.has_corners(self, a: Int, b: Int, c: Int) -> Bool {
   0 <= a < @points.size and 0 <= b < @points.size and 0 <= c < @points.size
-}
-
-pub fn Polygon.has_dent_at(self, corner: Int) -> Bool {
-  require 0 <= corner < @points.size
-
-  @is_dent(@previous(corner), corner, @next(corner))
 }

@@ -2,9 +2,11 @@
 // cut that neither a dent nor the limit needs.
 
 import ./arc
+import ./geometry { are_distinct }
 import ./outline { faces_an_apex, joins_two_caps, rises }
 import ./plan { Base, are_apart, avoids, has_neighbors, is_plan }
 import ./polygon { Polygon }
+import ./solid { Solid }
 import ./triangles { Triangle, triangulate }
 
 // A piece that may yet grow across its base, which runs from low to high. If it has only those two
@@ -24,7 +26,7 @@ type OpenPiece {
 
 // The pieces that have been made so far, of the corners up to `end`.
 type Merger { polygon: read Polygon, limit: Int, end: Int, open: List<OpenPiece>, kept: List<Base> }
-  claim @limit >= 3 and 0 <= @end < @polygon.points.size
+  claim @limit >= 3 and 0 <= @end < @polygon.points.size and are_distinct(@polygon.points)
   claim every piece in @open { piece.size == 2 or @polygon.is_piece(piece.corners, @limit) }
   claim every piece in @open { piece.high <= @end and has_neighbors(piece.corners, @kept) }
   claim every j in 0..@open.size {
@@ -39,11 +41,12 @@ type Merger { polygon: read Polygon, limit: Int, end: Int, open: List<OpenPiece>
   }
 
 // Pieces only grow, so a cut that has to stay when it's tried has to stay for good.
-pub fn bases(polygon: Polygon, limit: Int) -> List<Base> {
+pub fn bases(solid: Solid, limit: Int) -> List<Base> {
   require limit >= 3
-  claim is_plan(polygon, limit, result)
-  claim if polygon.is_one_piece(limit) { result.size == 1 }
+  claim is_plan(solid.polygon, limit, result)
+  claim if solid.polygon.is_one_piece(limit) { result.size == 1 }
 
+  polygon = solid.polygon
   size = polygon.points.size
   if size <= limit and arc.is_convex_piece(polygon, List.filled_by(size, corner => corner)) {
     return [Base { low: 0, high: size - 1, piece: proof_only(range_list(0, size)) }]
@@ -52,7 +55,7 @@ pub fn bases(polygon: Polygon, limit: Int) -> List<Base> {
   // In this order, the pieces across a triangle's two shorter spans of indexes are already made,
   // and are the last two that are open.
   var merger = Merger { polygon, limit, end: 0, open: [], kept: [] }
-  for triangle in triangulate(polygon).sorted_by(triangle => (triangle.high, -triangle.low)) {
+  for triangle in triangulate(solid).sorted_by(triangle => (triangle.high, -triangle.low)) {
     merger.add(triangle)
   }
 
@@ -166,6 +169,7 @@ fn OpenPiece.can_take(self, polygon: Polygon, apex: Int) -> Bool {
   spec shape = polygon.outline()
 
   proved require 0 <= apex < polygon.points.size and shape.bend(@low, @high, apex) > 0
+  proved require are_distinct(polygon.points)
   proved require @size == 2 or shape.is_convex(@corners)
   claim result
     == (shape.bend(apex, @low, @after_low) >= 0 and shape.bend(@before_high, @high, apex) >= 0)

@@ -6,7 +6,7 @@ import /tests/shapes
 const dart = shapes.outline([(0, 0), (2, 1), (4, 0), (2, 4)])
 
 fn passes_the_check(corners: [(Int, Int, Int)]) -> Bool {
-  polygon = Polygon(dart)
+  polygon = Solid(dart).polygon
   tasks.isolated(() => {
     var merger = Merger { polygon, limit: 4, end: 0, open: [], kept: [] }
     for (low, middle, high) in corners { merger.add(Triangle { low, middle, high }) }

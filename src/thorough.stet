@@ -19,6 +19,7 @@ import ./outline { rises }
 import ./plan { Base, are_apart, avoids, has_base, is_plan }
 import ./polygon { Polygon }
 import ./quick
+import ./solid { Solid }
 
 data Diagonal { low: Int, high: Int }
 
@@ -38,27 +39,27 @@ type Chain {
 }
 
 // Keeps the quick mode's answer unless there's a better one.
-pub fn bases(polygon: Polygon, limit: Int) -> List<Base> {
+pub fn bases(solid: Solid, limit: Int) -> List<Base> {
   require limit >= 3
-  claim is_plan(polygon, limit, result)
-  claim result.size <= quick.bases(polygon, limit).size
-  claim if polygon.is_one_piece(limit) { result.size == 1 }
+  claim is_plan(solid.polygon, limit, result)
+  claim result.size <= quick.bases(solid, limit).size
+  claim if solid.polygon.is_one_piece(limit) { result.size == 1 }
 
-  first_try = quick.bases(polygon, limit)
-  if first_try.size - 1 <= fewest_conceivable_cuts(polygon, limit) { return first_try }
+  first_try = quick.bases(solid, limit)
+  if first_try.size - 1 <= fewest_conceivable_cuts(solid, limit) { return first_try }
 
-  best = search(polygon, limit)
+  best = search(solid.polygon, limit)
   if best.size < first_try.size { best } else { first_try }
 }
 
 // A cut mends two dents at most. The polygon holds size - 2 triangles, and a piece limit - 2.
-fn fewest_conceivable_cuts(polygon: Polygon, limit: Int) -> Int {
+fn fewest_conceivable_cuts(solid: Solid, limit: Int) -> Int {
   require limit >= 3
 
-  size = polygon.points.size
+  size = solid.polygon.points.size
   var dents = 0
   for corner in 0..size {
-    if polygon.has_dent_at(corner) { dents += 1 }
+    if solid.has_dent_at(corner) { dents += 1 }
   }
 
   max(dents.ceil_div(2), (size - 2).ceil_div(limit - 2) - 1)

@@ -15,7 +15,7 @@ test "the search finds the fewest cuts, which are no fewer than the bound" {
 
   for points in polygons {
     fewest_cuts = model.fewest_pieces(points, limit) - 1
-    expect search(Polygon(points), limit).size == fewest_cuts + 1
-    expect fewest_conceivable_cuts(Polygon(points), limit) <= fewest_cuts
+    expect search(Solid(points).polygon, limit).size == fewest_cuts + 1
+    expect fewest_conceivable_cuts(Solid(points), limit) <= fewest_cuts
   }
 }

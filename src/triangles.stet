@@ -5,31 +5,26 @@
 // side. The mountains of all the sides tile the polygon, and any peak of one can be cut off.
 
 import ./geometry
-import ./polygon { Polygon }
+import ./solid { Solid }
 
 // Corners in order of their indexes, which is the way that the polygon runs.
 pub data Triangle { low: Int, middle: Int, high: Int } where 0 <= low < middle < high
 
 // Every corner is used, even a straight one, and no triangle is flat.
-pub fn triangulate(polygon: Polygon) -> List<Triangle> {
-  spec size = polygon.points.size
+pub fn triangulate(solid: Solid) -> List<Triangle> {
+  claim every triangle in result { triangle.high < solid.polygon.points.size }
 
-  claim every triangle in result { triangle.high < size }
-
-  var skylines = List.filled(polygon.points.size, List<Int>()), triangles = List<Triangle>()
-  for stop in polygon.stops {
+  size = solid.polygon.points.size
+  var skylines = List.filled(size, List<Int>()), triangles = List<Triangle>()
+  for stop in solid.stops {
     invariant are_within(size, skylines, triangles)
 
-    floor = if stop.below is some(side) and is_floor(polygon, side) { stop.below } else { none }
-    ceiling = if stop.above is some(side) and not is_floor(polygon, side) {
-      stop.above
-    } else {
-      none
-    }
+    floor = if stop.below is some(side) and is_floor(solid, side) { stop.below } else { none }
+    ceiling = if stop.above is some(side) and not is_floor(solid, side) { stop.above } else { none }
 
-    for faced in [floor, ceiling, some(polygon.previous(stop.corner)), some(stop.corner)] {
+    for faced in [floor, ceiling, some(solid.previous(stop.corner)), some(stop.corner)] {
       side = faced else continue
-      extend_skyline(polygon, side, stop.corner, edit skylines[side], edit triangles)
+      extend_skyline(solid, side, stop.corner, edit skylines[side], edit triangles)
     }
   }
 
@@ -45,30 +40,31 @@ spec fn are_within(size: Int, skylines: [List<Int>], triangles: [Triangle]) -> B
 }
 
 // Whether the polygon's inside is above this side.
-fn is_floor(polygon: Polygon, side: Int) -> Bool {
-  require 0 <= side < polygon.points.size
+fn is_floor(solid: Solid, side: Int) -> Bool {
+  require 0 <= side < solid.polygon.points.size
 
-  (polygon.points[side] < polygon.points[polygon.next(side)]) == polygon.is_counterclockwise
+  points = solid.polygon.points
+  (points[side] < points[solid.next(side)]) == solid.polygon.is_counterclockwise
 }
 
 // Adds a corner to the right end of a side's skyline, and cuts off each peak that this makes.
 fn extend_skyline(
-  polygon: Polygon,
+  solid: Solid,
   side: Int,
   corner: Int,
   edit skyline: List<Int>,
   edit triangles: List<Triangle>,
 ) {
-  spec size = polygon.points.size
+  spec size = solid.polygon.points.size
 
-  require 0 <= side < polygon.points.size and 0 <= corner < polygon.points.size
+  require 0 <= side < solid.polygon.points.size and 0 <= corner < solid.polygon.points.size
   proved require every other in skyline { 0 <= other < size }
   proved require every triangle in triangles { triangle.high < size }
   claim every other in skyline { 0 <= other < size }
   claim every triangle in triangles { triangle.high < size }
 
-  points = polygon.points
-  peak_turn = if is_floor(polygon, side) { -1 } else { 1 }
+  points = solid.polygon.points
+  peak_turn = if is_floor(solid, side) { -1 } else { 1 }
   while skyline is [.., before, peak] {
     if geometry.turn(points[before], points[peak], points[corner]) != peak_turn { break }
 

@@ -3,7 +3,7 @@ import /tests/model
 import /tests/shapes { all_polygons, outline, random_polygon }
 
 fn expect_triangulated(points: [geometry.Point]) {
-  triangles = triangulate(Polygon(points))
+  triangles = triangulate(Solid(points))
   expect triangles.size == points.size - 2
   model.expect_tiling(points, triangles.map(triangle => triangle.corners()))
 }
@@ -12,7 +12,7 @@ fn Triangle.corners(self) -> List<Int> { [@low, @middle, @high] }
 
 test "a straight corner gets a cut, so that no triangle is flat" {
   points = outline([(0, 0), (1, 0), (2, 0), (1, 5)])
-  expect triangulate(Polygon(points)).map(triangle => triangle.corners()).sorted()
+  expect triangulate(Solid(points)).map(triangle => triangle.corners()).sorted()
     == [[0, 1, 3], [1, 2, 3]]
 }
 
