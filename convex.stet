@@ -34,7 +34,7 @@ pub fn split(corners: [Point], mode: Mode, max_corners: CornerLimit? = none) -> 
   spec shape = Outline { points: corners, is_counterclockwise: ring_area(corners, whole) > 0 }
 
   // An outline is only refused for a fault that it has, so a simple polygon never is.
-  claim if fails fault { sweep.has_fault(corners, fault) }
+  claim if fails fault { sweep.has_fault(corners, [corners.size], fault) }
 
   // Two kinds of fault are always found.
   claim if corners.size < 3 or not are_distinct(corners) { fails }

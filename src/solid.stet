@@ -2,6 +2,7 @@
 
 import ./geometry { Point, are_distinct }
 import ./polygon { Polygon }
+import ./rings { Rings }
 import ./sweep { NotSimple, Stop }
 
 pub type Solid { pub readonly polygon: Polygon, pub readonly stops: List<Stop> }
@@ -10,9 +11,9 @@ pub type Solid { pub readonly polygon: Polygon, pub readonly stops: List<Stop> }
 
 pub fn Solid.new(points: [Point]) -> Solid fails NotSimple {
   claim if succeeds { result.polygon.points == points }
-  claim if fails fault { sweep.has_fault(points, fault) }
+  claim if fails fault { sweep.has_fault(points, [points.size], fault) }
 
-  stops = sweep.sweep(points)
+  stops = sweep.sweep(points, Rings([points.size]))
 
   // The leftmost corner can't be a dent or straight, so it turns the way that the polygon runs.
   leftmost = stops[0].corner

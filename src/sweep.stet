@@ -1,15 +1,17 @@
-// Sweeps a line across an outline from left to right, as Shamos and Hoey do. That finds out whether
-// the outline is simple, and which sides lie straight below and above each corner.
+// Sweeps a line across some rings from left to right, as Shamos and Hoey do. That finds out whether
+// they're simple and apart, and which sides lie straight below and above each corner.
 //
 // Corners with the same x are met from the bottom up, as if the line leaned a little, so vertical
 // sides need no case of their own.
 
 import ./geometry { Point, are_distinct, lies_between, segments_cross, separates, turn }
+import ./rings { Rings, corner_after }
 import ./sweep_line { BlockSize, SweepLine }
 
-// Why an outline isn't a simple polygon. Side i runs from corner i to the next corner.
+// Why a ring isn't a simple polygon, or isn't apart from another. Side i runs from corner i to the
+// next corner of its own ring.
 pub type NotSimple =
-  | too_few_corners
+  | too_few_corners            // In the outline.
   | repeated_corner(Int, Int)  // Two corners, the lower index first.
   | corner_on_side(Int, Int)   // A corner, and the side that it touches.
   | crossing_sides(Int, Int)   // Two sides, the lower index first.
@@ -25,18 +27,25 @@ pub NotSimple is Shown {
   }
 }
 
-pub spec fn has_fault(points: [Point], fault: NotSimple) -> Bool {
+// The rings have these sizes, the outline's first.
+pub spec fn has_fault(points: [Point], sizes: [Int], fault: NotSimple) -> Bool {
   size = points.size
   match fault {
-    :too_few_corners => size < 3
+    :too_few_corners => sizes.size > 0 and sizes[0] < 3
     :repeated_corner(a, b) => 0 <= a < b < size and points[a] == points[b]
     :corner_on_side(corner, side) => 0 <= corner < size
-      and 0 <= side < size
-      and lies_between(points[side], points[corner], points[(side + 1) % size])
-    :crossing_sides(a, b) => 0 <= a < b < size
-      and separates(points[a], points[a + 1], points[b], points[(b + 1) % size])
-      and separates(points[b], points[(b + 1) % size], points[a], points[a + 1])
+      and ends_of(points, sizes, side) is some((from, to))
+      and lies_between(from, points[corner], to)
+    :crossing_sides(a, b) => a < b
+      and ends_of(points, sizes, a) is some((a_from, a_to))
+      and ends_of(points, sizes, b) is some((b_from, b_to))
+      and separates(a_from, a_to, b_from, b_to)
+      and separates(b_from, b_to, a_from, a_to)
   }
+}
+
+spec fn ends_of(points: [Point], sizes: [Int], side: Int) -> (Point, Point)? {
+  (try points.get(side), try points.get(corner_after(sizes, side)))
 }
 
 // A corner, with the nearest sides below and above it that aren't its own.
@@ -48,15 +57,15 @@ pub spec fn Stop.is_within(self, size: Int) -> Bool {
 
 type Side { index: Int, left: Point, right: Point }
 
-spec fn Side.is_of(self, points: [Point]) -> Bool {
-  if not (0 <= @index < points.size) { return false }
-  ends = (points[@index], points[(@index + 1) % points.size])
+spec fn Side.is_of(self, points: [Point], rings: Rings) -> Bool {
+  ends = ends_of(points, rings.sizes, @index)
   ends == (@left, @right) or ends == (@right, @left)
 }
 
 // Returns a stop for each corner, from left to right. The block size only affects the speed.
-pub fn sweep(points: [Point], block_size: BlockSize = 128) -> List<Stop> fails NotSimple {
-  claim if fails fault { has_fault(points, fault) }
+pub fn sweep(points: [Point], rings: Rings, block_size: BlockSize = 128) -> List<Stop>
+    fails NotSimple {
+  claim if fails fault { has_fault(points, rings.sizes, fault) }
   claim if succeeds { result.size == points.size >= 3 and are_distinct(points) }
   claim if succeeds {
     every stop in result { stop.is_within(points.size) }
@@ -65,17 +74,20 @@ pub fn sweep(points: [Point], block_size: BlockSize = 128) -> List<Stop> fails N
   claim never panics
   claim terminates
 
-  if points.size < 3 { fail :too_few_corners }
+  if rings.sizes[0] < 3 { fail :too_few_corners }
 
   order = left_to_right(points)
   var line = SweepLine<Side>.new(block_size), stops = List<Stop>()
-  for corner in order { stops.push(pass_corner(edit line, points, corner)) }
+  for corner in order { stops.push(pass_corner(edit line, points, rings, corner)) }
 
   stops
 }
 
 fn left_to_right(points: [Point]) -> List<Int> fails NotSimple {
-  claim if fails fault { has_fault(points, fault) }
+  claim if fails fault {
+    every sizes: [Int] { has_fault(points, sizes, fault) }
+  }
+
   claim if succeeds {
     result.size == points.size
       and (every corner in result { 0 <= corner < points.size })
@@ -97,16 +109,17 @@ fn left_to_right(points: [Point]) -> List<Int> fails NotSimple {
 }
 
 // Moves the line past a corner. The line holds the sides that it crosses, from the bottom up.
-fn pass_corner(edit line: SweepLine<Side>, points: [Point], corner: Int) -> Stop fails NotSimple {
+fn pass_corner(edit line: SweepLine<Side>, points: [Point], rings: Rings, corner: Int) -> Stop
+    fails NotSimple {
   proved require 0 <= corner < points.size
   proved require every side: Side {
-    if line.holds(side) { side.is_of(points) and side.left < points[corner] }
+    if line.holds(side) { side.is_of(points, rings) and side.left < points[corner] }
   }
 
-  claim if fails fault { has_fault(points, fault) }
+  claim if fails fault { has_fault(points, rings.sizes, fault) }
   claim if succeeds { result.is_within(points.size) }
   claim every side: Side {
-    if line.holds(side) { side.is_of(points) and side.left <= points[corner] }
+    if line.holds(side) { side.is_of(points, rings) and side.left <= points[corner] }
   }
 
   point = points[corner]
@@ -114,7 +127,7 @@ fn pass_corner(edit line: SweepLine<Side>, points: [Point], corner: Int) -> Stop
   while line.above() is some(side) and turn(side.left, side.right, point) == 0 {
     decreases line.count()
     invariant every other: Side {
-      if line.holds(other) { other.is_of(points) and other.left < point }
+      if line.holds(other) { other.is_of(points, rings) and other.left < point }
     }
 
     if point < side.right { fail :corner_on_side(corner, side.index) }
@@ -126,29 +139,29 @@ fn pass_corner(edit line: SweepLine<Side>, points: [Point], corner: Int) -> Stop
   below = line.below()
   above = line.above()
   var upper = above
-  for side in starting_sides(points, corner) {
-    invariant if upper is some(other) { other.is_of(points) }
+  for side in starting_sides(points, rings, corner) {
+    invariant if upper is some(other) { other.is_of(points, rings) }
     invariant every other: Side {
-      if line.holds(other) { other.is_of(points) and other.left <= point }
+      if line.holds(other) { other.is_of(points, rings) and other.left <= point }
     }
 
-    refuse_crossing(points, side, upper)
+    refuse_crossing(points, rings, side, upper)
     line.insert_above(side)
     upper = side
   }
 
-  refuse_crossing(points, below, upper)
+  refuse_crossing(points, rings, below, upper)
   Stop { corner, below: below?.index, above: above?.index }
 }
 
 // Returns the sides whose left end is this corner, from the top down.
-fn starting_sides(points: [Point], corner: Int) -> List<Side> {
+fn starting_sides(points: [Point], rings: Rings, corner: Int) -> List<Side> {
   require 0 <= corner < points.size
-  claim every side in result { side.is_of(points) and side.left == points[corner] }
+  claim every side in result { side.is_of(points, rings) and side.left == points[corner] }
 
   left = points[corner]
-  previous = (corner - 1).floor_mod(points.size)
-  next = (corner + 1) % points.size
+  previous = rings.previous(corner)
+  next = rings.next(corner)
   var sides = [
     Side { index: previous, left, right: points[previous] },
     Side { index: corner, left, right: points[next] },
@@ -158,11 +171,11 @@ fn starting_sides(points: [Point], corner: Int) -> List<Side> {
   sides
 }
 
-// The points are only for the claims.
-fn refuse_crossing(_points: [Point], lower: Side?, upper: Side?) fails NotSimple {
-  proved require if lower is some(side) { side.is_of(_points) }
-  proved require if upper is some(side) { side.is_of(_points) }
-  claim if fails fault { has_fault(_points, fault) }
+// The points and rings are only for the claims.
+fn refuse_crossing(_points: [Point], _rings: Rings, lower: Side?, upper: Side?) fails NotSimple {
+  proved require if lower is some(side) { side.is_of(_points, _rings) }
+  proved require if upper is some(side) { side.is_of(_points, _rings) }
+  claim if fails fault { has_fault(_points, _rings.sizes, fault) }
 
   if lower is some(a) and upper is some(b) and segments_cross(a.left, a.right, b.left, b.right) {
     fail :crossing_sides(min(a.index, b.index), max(a.index, b.index))

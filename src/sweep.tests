@@ -2,12 +2,16 @@ import random
 import /tests/model
 import /tests/shapes { outline, ragged_comb, random_point, random_polygon }
 
-expect sweep([]) fails :too_few_corners
-expect sweep(outline([(0, 0), (1, 0)])) fails :too_few_corners
-expect sweep(outline([(0, 0), (1, 0), (0, 1), (0, 0)])) fails :repeated_corner(0, 3)
-expect sweep(outline([(0, 0), (1, 1), (2, 2)])) fails :corner_on_side(1, 2)
-expect sweep(outline([(0, 0), (4, 0), (4, 4), (2, 0), (0, 4)])) fails :corner_on_side(3, 0)
-expect sweep(outline([(0, 0), (2, 2), (2, 0), (0, 2)])) fails :crossing_sides(0, 2)
+fn sweep_one(points: [Point], block_size: BlockSize = 128) -> List<Stop> {
+  sweep(points, Rings([points.size]), block_size)
+}
+
+expect sweep_one([]) fails :too_few_corners
+expect sweep_one(outline([(0, 0), (1, 0)])) fails :too_few_corners
+expect sweep_one(outline([(0, 0), (1, 0), (0, 1), (0, 0)])) fails :repeated_corner(0, 3)
+expect sweep_one(outline([(0, 0), (1, 1), (2, 2)])) fails :corner_on_side(1, 2)
+expect sweep_one(outline([(0, 0), (4, 0), (4, 4), (2, 0), (0, 4)])) fails :corner_on_side(3, 0)
+expect sweep_one(outline([(0, 0), (2, 2), (2, 0), (0, 2)])) fails :crossing_sides(0, 2)
 
 expect "{NotSimple.too_few_corners}" == "a polygon needs at least 3 corners"
 expect "{NotSimple.repeated_corner(0, 3)}" == "corners 0 and 3 are in the same place"
@@ -15,7 +19,7 @@ expect "{NotSimple.corner_on_side(3, 0)}" == "corner 3 lies on the side after co
 expect "{NotSimple.crossing_sides(0, 2)}" == "the sides after corners 0 and 2 cross"
 
 test "each stop names the sides below and above its corner" {
-  expect sweep(outline([(0, 0), (1, -1), (3, 0), (2, 1)])) == [
+  expect sweep_one(outline([(0, 0), (1, -1), (3, 0), (2, 1)])) == [
     Stop { corner: 0, below: none, above: none },
     Stop { corner: 1, below: none, above: 3 },
     Stop { corner: 3, below: 1, above: none },
@@ -23,28 +27,17 @@ test "each stop names the sides below and above its corner" {
   ]
 }
 
-// A simple outline has to be accepted, and any other refused for a fault that it has.
-fn is_judged_rightly(points: [Point]) -> Bool {
-  _ = sweep(points) catch fault {
-    return not model.is_simple(points) and has_fault(points, fault)
+// Simple rings that are apart have to be accepted, and any others refused for a fault that they
+// have.
+fn are_judged_rightly(rings: [List<Point>]) -> Bool {
+  _ = sweep(rings.flatten(), Rings(rings.map(ring => ring.size))) catch fault {
+    return not model.are_simple_and_apart(rings) and model.has_fault(rings, fault)
   }
 
-  model.is_simple(points)
+  model.are_simple_and_apart(rings)
 }
 
-fn has_fault(points: [Point], fault: NotSimple) -> Bool {
-  match fault {
-    :too_few_corners => points.size < 3
-    :repeated_corner(a, b) => a < b and points[a] == points[b]
-    :corner_on_side(corner, side) => {
-      end = (side + 1) % points.size
-      corner != side
-        and corner != end
-        and model.is_on_segment(points[corner], points[side], points[end])
-    }
-    :crossing_sides(a, b) => 1 < b - a < points.size - 1 and model.sides_meet(points, a, b)
-  }
-}
+fn is_judged_rightly(points: [Point]) -> Bool { are_judged_rightly([points]) }
 
 test "every outline of up to 6 corners on a 3 by 3 grid is judged rightly" {
   size = each(3..=6)
@@ -68,10 +61,33 @@ test "a simple polygon is judged rightly, before and after one of its corners mo
   }
 }
 
+test "every two triangles on a 3 by 3 grid are judged rightly" {
+  for code in 0..9.pow(6) {
+    points = List.filled_by(6, i => Point { x: code / 9.pow(i) % 3, y: code / 9.pow(i) / 3 % 3 })
+    expect are_judged_rightly([points[..3], points[3..]])
+  }
+}
+
+test "a polygon with holes is judged rightly, before and after one of its corners moves" {
+  grid = each(7, 12, 1000)
+  var rng = random.new(12)
+  for _ in 0..100 {
+    rings = shapes.random_solid(edit rng, 1 + rng.below(3), 20, grid)
+    expect are_judged_rightly(rings)
+    for ring, corners in rings {
+      for corner in 0..corners.size {
+        var moved = copy rings
+        moved[ring][corner] = random_point(edit rng, grid)
+        expect are_judged_rightly(moved)
+      }
+    }
+  }
+}
+
 type Verdict = accepted(List<Stop>) | refused(NotSimple)
 
 fn verdict(points: [Point], block_size: BlockSize) -> Verdict {
-  :accepted(sweep(points, block_size) catch fault { return :refused(fault) })
+  :accepted(sweep_one(points, block_size) catch fault { return :refused(fault) })
 }
 
 test "the size of the line's blocks changes no stop and no refusal" {

@@ -2,6 +2,7 @@
 // for small coordinates.
 
 import /src/geometry { Point }
+import /src/sweep { NotSimple }
 
 pub fn cross(a: Point, b: Point, c: Point) -> Int {
   (b.x - a.x) * (c.y - a.y) - (b.y - a.y) * (c.x - a.x)
@@ -41,6 +42,56 @@ pub fn is_simple(points: [Point]) -> Bool {
   true
 }
 
+// The sides of all the rings, by the numbers of their corners in one list.
+pub fn sides_of_rings(rings: [List<Point>]) -> List<(Int, Int)> {
+  var sides = List<(Int, Int)>()
+  for ring in rings {
+    start = sides.size
+    sides.append(sides_of(List.filled_by(ring.size, i => start + i)))
+  }
+
+  sides
+}
+
+pub fn are_simple_and_apart(rings: [List<Point>]) -> Bool {
+  for i, ring in rings {
+    if not is_simple(ring) or rings[..i].any(other => rings_meet(ring, other)) { return false }
+  }
+
+  true
+}
+
+fn rings_meet(a: [Point], b: [Point]) -> Bool {
+  any i in 0..a.size {
+    any j in 0..b.size {
+      segments_meet(a[i], corner(a, i + 1), b[j], corner(b, j + 1))
+    }
+  }
+}
+
+// Whether the first ring is an outline, and the others are holes in it.
+pub fn is_solid(rings: [List<Point>]) -> Bool {
+  are_simple_and_apart(rings) and every i in 1..rings.size {
+    every j in 0..rings.size { i == j or is_inside(rings[j], rings[i][0]) == (j == 0) }
+  }
+}
+
+pub fn has_fault(rings: [List<Point>], fault: NotSimple) -> Bool {
+  points = rings.flatten()
+  sides = sides_of_rings(rings)
+  match fault {
+    :too_few_corners => rings[0].size < 3
+    :repeated_corner(a, b) => a < b and points[a] == points[b]
+    :corner_on_side(touching, side) => touching != side
+      and touching != sides[side].1
+      and is_on_segment(points[touching], points[side], points[sides[side].1])
+    :crossing_sides(a, b) => a < b
+      and sides[a].1 != b
+      and sides[b].1 != a
+      and segments_meet(points[a], points[sides[a].1], points[b], points[sides[b].1])
+  }
+}
+
 // Twice the signed area, added up as a fan of triangles.
 pub fn area(points: [Point]) -> Int {
   var total = 0
@@ -64,7 +115,7 @@ pub fn is_diagonal(points: [Point], from: Int, to: Int) -> Bool {
 }
 
 // Counts the sides that a ray to the right crosses. The point mustn't be on the outline.
-fn is_inside(points: [Point], p: Point) -> Bool {
+pub fn is_inside(points: [Point], p: Point) -> Bool {
   var crossings = 0
   for i, a in points {
     b = corner(points, i + 1)

@@ -24,6 +24,32 @@ pub fn random_polygon(edit rng: random.Rng, size: Int, grid: Int) -> List<Point>
   points
 }
 
+// Grows an outline and this many holes, with at most `size` corners in all unless they start with
+// more. Each ring may run either way round, and holes often end up in each other's bays.
+pub fn random_solid(edit rng: random.Rng, holes: Int, size: Int, grid: Int) -> List<List<Point>> {
+  var rings = List<List<Point>>()
+  while rings.size <= holes {
+    rings = [random_polygon(edit rng, 4, grid)]
+    for _ in 0..100 {
+      if rings.size > holes { break }
+      middle = random_point(edit rng, grid)
+      offsets = List.filled_by(3, _ => random_point(edit rng, max(3, grid / 3)))
+      rings.push(offsets.map(offset => Point { x: middle.x + offset.x, y: middle.y + offset.y }))
+      if not model.is_solid(rings) { rings.pop() }
+    }
+  }
+
+  for _ in 0..size * 20 {
+    if rings.sum(ring => ring.size) >= size { break }
+    ring = rng.below(rings.size)
+    at = rng.below(rings[ring].size + 1)
+    rings[ring].insert(at, random_point(edit rng, grid))
+    if not model.is_solid(rings) { rings[ring].remove(at) }
+  }
+
+  rings
+}
+
 pub fn random_point(edit rng: random.Rng, grid: Int) -> Point {
   Point { x: rng.below(grid) - grid / 2, y: rng.below(grid) - grid / 2 }
 }
