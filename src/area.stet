@@ -1,7 +1,24 @@
 // The shoelace formula, in which the claims about area are written. All areas here are doubled, so
 // that they're whole numbers, and are negative for an outline that runs clockwise.
 
-import ./geometry { Point }
+import ./geometry { Point, cross }
+
+// Whether the ring of the corners in start..end has a positive area.
+pub fn is_counterclockwise(points: [Point], start: Int, end: Int) -> Bool {
+  require 0 <= start < end <= points.size
+
+  // The area can overflow an i128, so it's kept as high * base + low.
+  base: i128 = 1 << 64
+  var high: i128 = 0, low: i128 = 0
+  for corner in start..end {
+    term = cross(points[corner], points[if corner + 1 == end { start } else { corner + 1 }])
+    low += term % base
+    high += term / base + low / base
+    low %= base
+  }
+
+  high > 0 or (high == 0 and low > 0)
+}
 
 // The area inside a ring of corners, given by their indexes.
 pub spec fn ring_area(points: [Point], ring: [Int]) -> Int {

@@ -27,7 +27,7 @@ pub fn turn(a: Point, b: Point, c: Point) -> Turn {
   if both > direct { 1 } else if both < direct { -1 } else { 0 }
 }
 
-fn cross(a: Point, b: Point) -> i128 { i128(a.x) * b.y - i128(a.y) * b.x }
+pub fn cross(a: Point, b: Point) -> i128 { i128(a.x) * b.y - i128(a.y) * b.x }
 
 // Whether the segments ab and cd pass through each other. To touch or overlap isn't to cross.
 pub fn segments_cross(a: Point, b: Point, c: Point, d: Point) -> Bool {

@@ -1,11 +1,36 @@
-// An outline that's known to be a simple polygon.
+// A simple polygon less its holes, which are known to be simple, inside it and apart.
 
+import ./area
 import ./geometry { Point, are_distinct }
 import ./polygon { Polygon }
 import ./rings { Rings }
 import ./sweep { NotSimple, Stop }
 
-pub type Solid { pub readonly polygon: Polygon, pub readonly stops: List<Stop> }
+// Why a ring can't be a hole. Holes are numbered from 0.
+pub type BadHole =
+  | too_few_corners(Int)
+  | not_inside_outline(Int)
+  | inside_another(Int, Int)  // The inner hole first.
+
+pub BadHole is Shown {
+  fn text(self) -> LogLine {
+    match self {
+      :too_few_corners(hole) => "hole {hole} has fewer than 3 corners"
+      :not_inside_outline(hole) => "hole {hole} isn't inside the outline"
+      :inside_another(inner, outer) => "hole {inner} lies inside hole {outer}"
+    }
+  }
+}
+
+pub type Solid {
+  // The corners of all the rings, and the way that the outline runs.
+  pub readonly polygon: Polygon,
+  pub readonly rings: Rings,
+  pub readonly stops: List<Stop>,
+
+  // For each ring, whether the solid is on its left.
+  is_on_left: List<Bool>,
+}
   claim are_distinct(@polygon.points)
   claim every stop in @stops { stop.is_within(@polygon.points.size) }
 
@@ -13,30 +38,80 @@ pub fn Solid.new(points: [Point]) -> Solid fails NotSimple {
   claim if succeeds { result.polygon.points == points }
   claim if fails fault { sweep.has_fault(points, [points.size], fault) }
 
-  stops = sweep.sweep(points, Rings([points.size]))
-
-  // The leftmost corner can't be a dent or straight, so it turns the way that the polygon runs.
-  leftmost = stops[0].corner
-  before = points[(leftmost - 1).floor_mod(points.size)]
-  after = points[(leftmost + 1) % points.size]
-  turn = geometry.turn(before, points[leftmost], after)
-  Solid { polygon: Polygon(points, is_counterclockwise: turn > 0), stops }
+  of_rings(points, [points.size])
 }
 
-pub fn Solid.previous(self, corner: Int) -> Int {
-  require 0 <= corner < @polygon.points.size
+// The points are those of rings of these sizes, the outline's first.
+pub fn Solid.with_holes(points: [Point], sizes: [Int]) -> Solid fails NotSimple | BadHole {
+  if sizes[1..].find_where(size => size < 3) is some(hole) { fail BadHole.too_few_corners(hole) }
+  solid = of_rings(points, sizes)
 
-  (corner - 1).floor_mod(@polygon.points.size)
+  // The holes further left have passed, so the side below this one says what's around it.
+  for tip in solid.tips() {
+    hole = solid.rings.ring_of(tip.corner) - 1
+    side = tip.below else fail BadHole.not_inside_outline(hole)
+    if solid.is_floor(side) { continue }
+
+    ring = solid.rings.ring_of(side)
+    if ring == 0 { fail BadHole.not_inside_outline(hole) }
+    fail BadHole.inside_another(hole, ring - 1)
+  }
+
+  solid
 }
 
-pub fn Solid.next(self, corner: Int) -> Int {
+fn of_rings(points: [Point], sizes: [Int]) -> Solid fails NotSimple {
+  rings = Rings(sizes)
+  stops = sweep.sweep(points, rings)
+  is_on_left = List.filled_by(sizes.size, ring => {
+    area.is_counterclockwise(points, rings.starts[ring], rings.starts[ring + 1]) == (ring == 0)
+  })
+
+  Solid { polygon: Polygon(points, is_counterclockwise: is_on_left[0]), rings, stops, is_on_left }
+}
+
+// Returns the stop at each hole's *tip*, which is its leftmost corner, from left to right.
+pub fn Solid.tips(self) -> List<Stop> {
+  var is_met = List.filled(@rings.sizes.size, false), tips = List<Stop>()
+  for stop in @stops {
+    ring = @rings.ring_of(stop.corner)
+    if ring > 0 and not is_met[ring] { tips.push(stop) }
+    is_met[ring] = true
+  }
+
+  tips
+}
+
+// Whether the solid is above this side.
+pub fn Solid.is_floor(self, side: Int) -> Bool {
+  require 0 <= side < @polygon.points.size
+
+  points = @polygon.points
+  (points[side] < points[@rings.next(side)]) == @is_on_left[@rings.ring_of(side)]
+}
+
+// The corner that a piece goes on to, if it follows the solid's edge from this one. So a hole is
+// followed the other way round from the outline.
+pub fn Solid.after(self, corner: Int) -> Int {
   require 0 <= corner < @polygon.points.size
 
-  (corner + 1) % @polygon.points.size
+  if @runs_with_pieces(corner) { @rings.next(corner) } else { @rings.previous(corner) }
+}
+
+fn Solid.before(self, corner: Int) -> Int {
+  require 0 <= corner < @polygon.points.size
+
+  if @runs_with_pieces(corner) { @rings.previous(corner) } else { @rings.next(corner) }
+}
+
+fn Solid.runs_with_pieces(self, corner: Int) -> Bool {
+  require 0 <= corner < @polygon.points.size
+
+  @is_on_left[@rings.ring_of(corner)] == @polygon.is_counterclockwise
 }
 
 pub fn Solid.has_dent_at(self, corner: Int) -> Bool {
   require 0 <= corner < @polygon.points.size
 
-  @polygon.is_dent(@previous(corner), corner, @next(corner))
+  @polygon.is_dent(@before(corner), corner, @after(corner))
 }

@@ -1,13 +1,13 @@
-// Cuts a polygon into triangles, in one pass over its sweep.
+// Cuts a solid into triangles, in one pass over its sweep.
 //
-// Take a side, and the corners that look straight up or down at it through the polygon's inside.
+// Take a side, and the corners that look straight up or down at it through the solid.
 // Joined from left to right, they make the skyline of a "monotone mountain" that stands on the
-// side. The mountains of all the sides tile the polygon, and any peak of one can be cut off.
+// side. The mountains of all the sides tile the solid, and any peak of one can be cut off.
 
 import ./geometry
 import ./solid { Solid }
 
-// Corners in order of their indexes, which is the way that the polygon runs.
+// Corners in order of their indexes, which is the way that the outline runs if there are no holes.
 pub data Triangle { low: Int, middle: Int, high: Int } where 0 <= low < middle < high
 
 // Every corner is used, even a straight one, and no triangle is flat.
@@ -19,10 +19,10 @@ pub fn triangulate(solid: Solid) -> List<Triangle> {
   for stop in solid.stops {
     invariant are_within(size, skylines, triangles)
 
-    floor = if stop.below is some(side) and is_floor(solid, side) { stop.below } else { none }
-    ceiling = if stop.above is some(side) and not is_floor(solid, side) { stop.above } else { none }
+    floor = if stop.below is some(side) and solid.is_floor(side) { stop.below } else { none }
+    ceiling = if stop.above is some(side) and not solid.is_floor(side) { stop.above } else { none }
 
-    for faced in [floor, ceiling, some(solid.previous(stop.corner)), some(stop.corner)] {
+    for faced in [floor, ceiling, some(solid.rings.previous(stop.corner)), some(stop.corner)] {
       side = faced else continue
       extend_skyline(solid, side, stop.corner, edit skylines[side], edit triangles)
     }
@@ -37,14 +37,6 @@ spec fn are_within(size: Int, skylines: [List<Int>], triangles: [Triangle]) -> B
     and every skyline in skylines {
       every corner in skyline { 0 <= corner < size }
     }
-}
-
-// Whether the polygon's inside is above this side.
-fn is_floor(solid: Solid, side: Int) -> Bool {
-  require 0 <= side < solid.polygon.points.size
-
-  points = solid.polygon.points
-  (points[side] < points[solid.next(side)]) == solid.polygon.is_counterclockwise
 }
 
 // Adds a corner to the right end of a side's skyline, and cuts off each peak that this makes.
@@ -64,7 +56,7 @@ fn extend_skyline(
   claim every triangle in triangles { triangle.high < size }
 
   points = solid.polygon.points
-  peak_turn = if is_floor(solid, side) { -1 } else { 1 }
+  peak_turn = if solid.is_floor(side) { -1 } else { 1 }
   while skyline is [.., before, peak] {
     if geometry.turn(points[before], points[peak], points[corner]) != peak_turn { break }
 

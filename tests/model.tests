@@ -2,6 +2,7 @@
 // for small coordinates.
 
 import /src/geometry { Point }
+import /src/solid { BadHole }
 import /src/sweep { NotSimple }
 
 pub fn cross(a: Point, b: Point, c: Point) -> Int {
@@ -89,6 +90,16 @@ pub fn has_fault(rings: [List<Point>], fault: NotSimple) -> Bool {
       and sides[a].1 != b
       and sides[b].1 != a
       and segments_meet(points[a], points[sides[a].1], points[b], points[sides[b].1])
+  }
+}
+
+pub fn has_bad_hole(rings: [List<Point>], fault: BadHole) -> Bool {
+  holes = rings[1..]
+  match fault {
+    :too_few_corners(hole) => holes[hole].size < 3
+    :not_inside_outline(hole) => holes[hole].all(p => not is_inside(rings[0], p))
+    :inside_another(inner, outer) =>
+      inner != outer and holes[inner].all(p => is_inside(holes[outer], p))
   }
 }
 

@@ -6,6 +6,9 @@ import ./model
 
 pub fn outline(pairs: [(Int, Int)]) -> List<Point> { pairs.map(((x, y)) => Point { x, y }) }
 
+pub const square = outline([(0, 0), (9, 0), (9, 9), (0, 9)])
+pub const window = outline([(3, 3), (6, 3), (6, 6), (3, 6)])
+
 // Grows a simple polygon of at most `size` corners, which may run either way round. On a small
 // grid, many of them line up.
 pub fn random_polygon(edit rng: random.Rng, size: Int, grid: Int) -> List<Point> {
@@ -48,6 +51,15 @@ pub fn random_solid(edit rng: random.Rng, holes: Int, size: Int, grid: Int) -> L
   }
 
   rings
+}
+
+// Simple polygons that get smaller, placed with no regard for each other.
+pub fn scattered_rings(edit rng: random.Rng, count: Int) -> List<List<Point>> {
+  List.filled_by(count, ring => {
+    middle = random_point(edit rng, 12)
+    random_polygon(edit rng, 3 + rng.below(4), max(3, 60 / 3.pow(ring)))
+      .map(offset => Point { x: middle.x + offset.x, y: middle.y + offset.y })
+  })
 }
 
 pub fn random_point(edit rng: random.Rng, grid: Int) -> Point {
