@@ -13,16 +13,17 @@ pub data Cut {
   from: Int,
   to: Int,
 
-  // Indexes into Partition.pieces. The first piece has only corners in from..=to.
+  // Indexes into Partition.pieces. The first piece runs along the cut from `to` to `from`, and
+  // the second the other way. Without holes, the first has only corners in from..=to.
   pieces: (Int, Int),
 }
 
 pub data Partition {
-  // Each piece lists indexes of the polygon's corners in rising order, so it runs the same way
-  // round as the polygon.
+  // Each piece lists indexes of corners. It starts at its lowest, and runs the same way round as
+  // the outline, so without holes they're in rising order.
   pieces: List<List<Int>>,
 
-  // There is one cut fewer than there are pieces.
+  // There is one cut fewer than there are pieces and holes together.
   cuts: List<Cut>,
 }
 

@@ -70,6 +70,8 @@ fn of_rings(points: [Point], sizes: [Int]) -> Solid fails NotSimple {
   Solid { polygon: Polygon(points, is_counterclockwise: is_on_left[0]), rings, stops, is_on_left }
 }
 
+pub fn Solid.hole_count(self) -> Int { @rings.sizes.size - 1 }
+
 // Returns the stop at each hole's *tip*, which is its leftmost corner, from left to right.
 pub fn Solid.tips(self) -> List<Stop> {
   var is_met = List.filled(@rings.sizes.size, false), tips = List<Stop>()

@@ -1,0 +1,60 @@
+// Turns the pieces of a solid with holes into an answer. The steps that choose those pieces aren't
+// proved to work, so this checks them, in linear time.
+
+import ./arc
+import ./partition { Cut, Partition }
+import ./polygon { Polygon }
+import ./solid { Solid }
+
+// The pieces may start at any of their corners.
+pub fn checked(solid: Solid, limit: Int, take pieces: List<List<Int>>) -> Partition {
+  for edit piece in pieces {
+    piece.rotate_left(piece.find_min_by(corner => corner) else bad_pieces())
+    if piece.size > limit or not is_convex(solid.polygon, piece) { bad_pieces() }
+  }
+
+  cuts = cuts_between(solid, pieces)
+  if cuts.size != pieces.size + solid.hole_count() - 1 { bad_pieces() }
+  Partition { pieces, cuts }
+}
+
+pub fn bad_pieces() -> never { panic("the pieces don't tile the solid") }
+
+fn is_convex(polygon: Polygon, piece: [Int]) -> Bool {
+  if piece.size < 3 or piece.any(corner => not (0 <= corner < polygon.points.size)) { return false }
+
+  points = piece.map(corner => polygon.points[corner])
+  arc.is_convex_piece(
+    Polygon(points, polygon.is_counterclockwise),
+    List.filled_by(piece.size, i => i),
+  )
+}
+
+// Pairs off the pieces' sides, which has to leave just the solid's own.
+pub fn cuts_between(solid: Solid, pieces: [List<Int>]) -> List<Cut> {
+  // The sides that some piece has yet to run along, each with any piece that's across it.
+  var awaited = Map<(Int, Int), Int?>(), cuts = List<Cut>()
+  for corner in 0..solid.polygon.points.size { awaited[(corner, solid.after(corner))] = none }
+
+  for index, piece in pieces {
+    for i, from in piece {
+      to = piece[(i + 1) % piece.size]
+      across = awaited.swap_remove((from, to)) else {
+        if from == to or awaited.put((to, from), index) is not none { bad_pieces() }
+        continue
+      }
+
+      other = across else continue
+      cuts.push(
+        if from < to {
+          Cut { from, to, pieces: (other, index) }
+        } else {
+          Cut { from: to, to: from, pieces: (index, other) }
+        }
+      )
+    }
+  }
+
+  if not awaited.is_empty() { bad_pieces() }
+  cuts
+}
