@@ -18,13 +18,24 @@ pub type Flaw =
 // The piece that has a side, and the corners on either hand of that side.
 type Owner { piece: Int, before: Int, after: Int }
 
-// Convex pieces cover a simple polygon once if they all run its way, and their sides cancel in
-// pairs to leave just the polygon's.
-pub fn find_flaw(points: [Point], limit: Int, answer: Partition) -> Flaw? {
-  winding = winding_of(points, List.filled_by(points.size, i => i))
+// Convex pieces cover a solid once if they all run its outline's way, and their sides cancel in
+// pairs to leave just the outline's, and the holes' in the other direction.
+pub fn find_flaw(
+  corners: [Point],
+  limit: Int,
+  answer: Partition,
+  holes: [List<Point>] = [],
+) -> Flaw? {
+  points = corners + holes.flatten()
+  winding = winding_of(points, List.filled_by(corners.size, i => i))
   var owners = Map<(Int, Int), Owner>()
   for piece, ring in answer.pieces {
-    if any i in 1..ring.size { ring[i - 1] >= ring[i] } { return :corners_out_of_order }
+    if any i in 1..ring.size {
+      ring[if holes.is_empty() { i - 1 } else { 0 }] >= ring[i]
+    } {
+      return :corners_out_of_order
+    }
+
     if ring.size > limit { return :over_the_limit }
     if winding_of(points, ring) != winding { return :not_convex }
 
@@ -38,8 +49,15 @@ pub fn find_flaw(points: [Point], limit: Int, answer: Partition) -> Flaw? {
     }
   }
 
-  for i in 0..points.size {
-    if owners.swap_remove((i, (i + 1) % points.size)) is none { return :outer_side_missing }
+  var start = 0
+  for size in [corners.size] + holes.map(hole => hole.size) {
+    var ring = List.filled_by(size, i => start + i)
+    if start > 0 and winding_of(points, ring) == winding { ring.reverse() }
+    for i, from in ring {
+      if owners.swap_remove((from, ring[(i + 1) % size])) is none { return :outer_side_missing }
+    }
+
+    start += size
   }
 
   for cut in answer.cuts {
@@ -57,7 +75,7 @@ pub fn find_flaw(points: [Point], limit: Int, answer: Partition) -> Flaw? {
   }
 
   if not owners.is_empty() { return :inner_side_without_cut }
-  if answer.cuts.size != answer.pieces.size - 1 { return :wrong_count_of_cuts }
+  if answer.cuts.size != answer.pieces.size + holes.size - 1 { return :wrong_count_of_cuts }
   none
 }
 

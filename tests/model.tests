@@ -249,3 +249,50 @@ fn corners_in_reach(points: [Point], from: Int) -> List<Int> {
     to == from + 1 or (to + 1) % points.size == from or is_diagonal(points, from, to)
   })
 }
+
+// Whether the segment between two corners runs through the solid, and touches nothing else.
+pub fn is_cut(rings: [List<Point>], from: Int, to: Int) -> Bool {
+  points = rings.flatten()
+  (a, b) = (points[from], points[to])
+  for (i, next) in sides_of_rings(rings) {
+    p = points[i]
+    shared_ends = [i, next].count(end => end == from or end == to)
+    if shared_ends == 2 or (p != a and p != b and is_on_segment(p, a, b)) { return false }
+    if shared_ends == 0 and segments_meet(a, b, p, points[next]) { return false }
+  }
+
+  middle = Point { x: a.x + b.x, y: a.y + b.y }
+  from != to and every i, ring in rings {
+    is_inside(ring.map(p => Point { x: 2 * p.x, y: 2 * p.y }), middle) == (i == 0)
+  }
+}
+
+// The solid's sides, in the direction that pieces run along them.
+pub fn edge_of(rings: [List<Point>]) -> List<(Int, Int)> {
+  is_turned = rings.flat_map(ring => {
+    List.filled(ring.size, ring != rings[0] and area(ring).sign() == area(rings[0]).sign())
+  })
+
+  sides_of_rings(rings).map(((a, b)) => if is_turned[a] { (b, a) } else { (a, b) })
+}
+
+// As expect_tiling, for an outline and its holes.
+pub fn expect_solid_tiling(rings: [List<Point>], pieces: [List<Int>]) {
+  points = rings.flatten()
+  winding = area(rings[0]).sign()
+  shapes = pieces.map(piece => piece.map(i => points[i]))
+  for shape in shapes {
+    expect area(shape).sign() == winding and is_convex(shape, List.filled_by(shape.size, i => i))
+  }
+
+  expect shapes.sum(shape => area(shape).abs())
+    == area(rings[0]).abs() - rings[1..].sum(hole => area(hole).abs())
+
+  sides = pieces.flat_map(piece => sides_of(piece))
+  edge = edge_of(rings)
+  expect Set.of(sides).size == sides.size
+  expect edge.all(side => sides.has(side))
+  for (a, b) in sides {
+    expect edge.has((a, b)) or (sides.has((b, a)) and is_cut(rings, a, b))
+  }
+}

@@ -1,0 +1,23 @@
+import random
+import /tests/audit
+import /tests/model
+import /tests/shapes { random_solid }
+import ./geometry { Point }
+
+const limits = [3, 4, 5, 6, 8, Int.max_value()]
+
+fn expect_sound(rings: [List<Point>], limit: Int, answer: Partition) {
+  model.expect_solid_tiling(rings, answer.pieces)
+  expect audit.find_flaw(rings[0], limit, answer, holes: rings[1..]) is none
+}
+
+test "the quick mode tiles random solids, and leaves no needless cut" {
+  grid = each(8, 14, 1000)
+  var rng = random.new(15)
+  for _ in 0..200 {
+    rings = random_solid(edit rng, 1 + rng.below(4), 10 + rng.below(30), grid)
+    points = rings.flatten()
+    solid = Solid.with_holes(points, rings.map(ring => ring.size))
+    for limit in limits { expect_sound(rings, limit, split_quickly(solid, limit)) }
+  }
+}
