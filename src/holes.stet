@@ -2,7 +2,10 @@
 
 import ./merge
 import ./partition { Partition }
+import ./polygon { Polygon }
 import ./solid { Solid }
+import ./thorough
+import ./ties { Tie }
 import ./tiling
 import ./triangles { Triangle, triangulate }
 
@@ -13,6 +16,30 @@ pub fn split_quickly(solid: Solid, limit: Int) -> Partition {
   })
 
   finish(solid, limit, pieces)
+}
+
+// Looks for a better split that keeps the best one's ties. That may leave a tie needless, and once
+// it's gone there are other ties to try. So this only stops at a split that its own ties can't
+// beat.
+pub fn split_thoroughly(solid: Solid, limit: Int) -> Partition {
+  fewest_cuts = thorough.fewest_conceivable_cuts(solid, limit)
+  var best = split_quickly(solid, limit)
+  while best.cuts.size > fewest_cuts {
+    found = split_keeping(solid, limit, ties.among(solid, best.cuts))
+    if found.pieces.size >= best.pieces.size { break }
+    best = found
+  }
+
+  best
+}
+
+// Finds the fewest pieces that keep these ties, and then removes any tie that they don't need.
+fn split_keeping(solid: Solid, limit: Int, kept: [Tie]) -> Partition {
+  ring = ties.ring_along(solid, kept)
+  points = ring.map(corner => solid.polygon.points[corner])
+  bases = thorough.search(Polygon(points, solid.polygon.is_counterclockwise), limit)
+  pieces = partition.cut_along(ring.size, bases).pieces
+  finish(solid, limit, pieces.map(piece => piece.map(position => ring[position])))
 }
 
 fn finish(solid: Solid, limit: Int, pieces: [List<Int>]) -> Partition {

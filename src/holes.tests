@@ -2,6 +2,7 @@ import random
 import /tests/audit
 import /tests/model
 import /tests/shapes { random_solid }
+import /tests/solid_model
 import ./geometry { Point }
 
 const limits = [3, 4, 5, 6, 8, Int.max_value()]
@@ -19,5 +20,23 @@ test "the quick mode tiles random solids, and leaves no needless cut" {
     points = rings.flatten()
     solid = Solid.with_holes(points, rings.map(ring => ring.size))
     for limit in limits { expect_sound(rings, limit, split_quickly(solid, limit)) }
+  }
+}
+
+test "no split that keeps some ties of the thorough mode's has fewer pieces" {
+  set_time_limit(120s)
+  grid = each(8, 14, 1000)
+  holes = each(1, 2, 3)
+  var rng = random.new(16)
+  for _ in 0..20 {
+    rings = random_solid(edit rng, holes, 11 + rng.below(5), grid)
+    points = rings.flatten()
+    solid = Solid.with_holes(points, rings.map(ring => ring.size))
+    for limit in limits {
+      answer = split_thoroughly(solid, limit)
+      expect_sound(rings, limit, answer)
+      expect answer.pieces.size <= split_quickly(solid, limit).pieces.size
+      expect solid_model.is_best_for_some_ties(rings, limit, answer)
+    }
   }
 }

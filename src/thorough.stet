@@ -10,7 +10,8 @@
 //
 // Nothing tests whether a diagonal stays inside the polygon. Convex pieces that all run the same
 // way, and whose outlines add up to a simple polygon's, can't overlap or stick out. So a span whose
-// diagonal leaves the polygon may be solved, but can never be part of the answer.
+// diagonal leaves the polygon may be solved, but can never be part of the answer. The same goes for
+// the ring that ties.stet makes of a solid with holes.
 
 part proofs/spans
 
@@ -52,8 +53,9 @@ pub fn bases(solid: Solid, limit: Int) -> List<Base> {
   if best.size < first_try.size { best } else { first_try }
 }
 
-// A cut mends two dents at most. The polygon holds size - 2 triangles, and a piece limit - 2.
-fn fewest_conceivable_cuts(solid: Solid, limit: Int) -> Int {
+// A cut mends two dents at most. The solid holds size - 2 triangles, and two more for each hole,
+// and a piece holds limit - 2.
+pub fn fewest_conceivable_cuts(solid: Solid, limit: Int) -> Int {
   require limit >= 3
 
   size = solid.polygon.points.size
@@ -62,10 +64,11 @@ fn fewest_conceivable_cuts(solid: Solid, limit: Int) -> Int {
     if solid.has_dent_at(corner) { dents += 1 }
   }
 
-  max(dents.ceil_div(2), (size - 2).ceil_div(limit - 2) - 1)
+  holes = solid.hole_count()
+  max(dents.ceil_div(2), (size - 2 + 2 * holes).ceil_div(limit - 2) + holes - 1)
 }
 
-fn search(polygon: Polygon, limit: Int) -> List<Base> {
+pub fn search(polygon: Polygon, limit: Int) -> List<Base> {
   require limit >= 3
   claim is_plan(polygon, limit, result)
 
