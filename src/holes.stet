@@ -18,19 +18,35 @@ pub fn split_quickly(solid: Solid, limit: Int) -> Partition {
   finish(solid, limit, pieces)
 }
 
-// Looks for a better split that keeps the best one's ties. That may leave a tie needless, and once
-// it's gone there are other ties to try. So this only stops at a split that its own ties can't
-// beat.
+// Keeps the quick mode's answer unless there's a better one.
 pub fn split_thoroughly(solid: Solid, limit: Int) -> Partition {
   fewest_cuts = thorough.fewest_conceivable_cuts(solid, limit)
   var best = split_quickly(solid, limit)
   while best.cuts.size > fewest_cuts {
-    found = split_keeping(solid, limit, ties.among(solid, best.cuts))
+    // With several holes, a better split may leave a tie needless, and then has other ties to try.
+    // So this only stops at a split that can't be beaten with its own ties.
+    kept = if solid.hole_count() == 1 {
+      [best_tie(solid, limit)]
+    } else {
+      ties.among(solid, best.cuts)
+    }
+
+    found = split_keeping(solid, limit, kept)
     if found.pieces.size >= best.pieces.size { break }
     best = found
+    if solid.hole_count() == 1 { break }
   }
 
   best
+}
+
+// Every split has some tie, so the best for a solid's only hole leads to the fewest pieces of all.
+fn best_tie(solid: Solid, limit: Int) -> Tie {
+  tip = solid.tips()[0].corner
+  points = solid.polygon.points
+  outline = Polygon(points[..solid.rings.sizes[0]], solid.polygon.is_counterclockwise)
+  hole = ties.round_hole(solid, tip).map(corner => points[corner])
+  Tie { tip, anchor: thorough.best_anchor(outline, hole, limit) }
 }
 
 // Finds the fewest pieces that keep these ties, and then removes any tie that they don't need.

@@ -26,7 +26,7 @@ test "the quick mode tiles random solids, and leaves no needless cut" {
 test "no split that keeps some ties of the thorough mode's has fewer pieces" {
   set_time_limit(120s)
   grid = each(8, 14, 1000)
-  holes = each(1, 2, 3)
+  holes = each(2, 3)
   var rng = random.new(16)
   for _ in 0..20 {
     rings = random_solid(edit rng, holes, 11 + rng.below(5), grid)
@@ -37,6 +37,27 @@ test "no split that keeps some ties of the thorough mode's has fewer pieces" {
       expect_sound(rings, limit, answer)
       expect answer.pieces.size <= split_quickly(solid, limit).pieces.size
       expect solid_model.is_best_for_some_ties(rings, limit, answer)
+    }
+  }
+}
+
+test "with one hole, the thorough mode gives the fewest pieces" {
+  set_time_limit(120s)
+  grid = each(5, 7, 10, 1000)
+  var rng = random.new(17)
+  for _ in 0..50 {
+    rings = random_solid(edit rng, 1, 7 + rng.below(9), grid)
+    points = rings.flatten()
+    solid = Solid.with_holes(points, rings.map(ring => ring.size))
+    for limit in limits {
+      answer = split_thoroughly(solid, limit)
+      expect_sound(rings, limit, answer)
+      fewest = solid_model.Puzzle(rings, limit).fewest_pieces()
+      expect answer.pieces.size == fewest
+
+      // A split often has no need of the search, so this tries it on every solid.
+      expect split_keeping(solid, limit, [best_tie(solid, limit)]).pieces.size == fewest
+      expect thorough.fewest_conceivable_cuts(solid, limit) <= fewest
     }
   }
 }

@@ -13,9 +13,10 @@
 // diagonal leaves the polygon may be solved, but can never be part of the answer. The same goes for
 // the ring that ties.stet makes of a solid with holes.
 
-part proofs/spans
+part anchors, proofs/spans
 
 import ./arc { Arc }
+import ./geometry { Point }
 import ./outline { rises }
 import ./plan { Base, are_apart, avoids, has_base, is_plan }
 import ./polygon { Polygon }
