@@ -1,4 +1,5 @@
-// Splits a simple polygon into convex pieces along its diagonals, with exact integer arithmetic.
+// Splits a simple polygon, which may have holes, into convex pieces along its diagonals, with exact
+// integer arithmetic.
 
 pub module
 
@@ -6,6 +7,7 @@ must only panic explicitly
 
 import ./src/area { ring_area }
 import ./src/geometry { are_distinct }
+import ./src/holes as with_holes
 import ./src/outline { Outline, has_area }
 import ./src/partition
 import ./src/quick
@@ -17,13 +19,14 @@ pub type Point = geometry.Point
 pub type Partition = partition.Partition
 pub type Cut = partition.Cut
 pub type NotSimple = sweep.NotSimple
+pub type BadHole = solid.BadHole
 
 // The most corners that a piece may have, counting straight ones.
 pub type CornerLimit = Int where it >= 3
 
 // The quick mode suits any size, and leaves no cut that could be removed. The thorough mode finds
-// the fewest pieces, and suits a few hundred corners, since its time grows with their cube or
-// worse.
+// the fewest pieces, unless there are several holes. It suits a few hundred corners, since its time
+// grows with their cube or worse.
 pub type Mode = quick | thorough
 
 // Splits the polygon that has these corners. They may run either way round, and the first isn't
@@ -103,5 +106,26 @@ pub proof fn thorough_is_never_worse(corners: [Point], max_corners: CornerLimit?
   claim if split(corners, :quick, max_corners) returns quickly
       and split(corners, :thorough, max_corners) returns thoroughly {
     thoroughly.pieces.size <= quickly.pieces.size
+  }
+}
+
+// Splits what's left of a polygon without its holes. Each ring may run either way round. Corners
+// are numbered as one list: the outline's, and then each hole's.
+//
+// With several holes, the thorough mode may not find the fewest pieces.
+pub fn split_with_holes(
+  corners: [Point],
+  holes: [List<Point>],
+  mode: Mode,
+  max_corners: CornerLimit? = none,
+) -> Partition fails NotSimple | BadHole {
+  if holes.is_empty() { return split(corners, mode, max_corners) }
+
+  points = corners + holes.flatten()
+  solid = Solid.with_holes(points, [corners.size] + holes.map(hole => hole.size))
+  limit: Int = max_corners else points.size
+  match mode {
+    :quick => with_holes.split_quickly(solid, limit)
+    :thorough => with_holes.split_thoroughly(solid, limit)
   }
 }

@@ -1,0 +1,125 @@
+import convex { BadHole, CornerLimit, Mode, NotSimple, Partition, Point, split, split_with_holes }
+import random
+import ./audit
+import ./model
+import ./shapes { outline, square, window }
+
+// Expects all that both modes promise.
+fn sound_split(rings: [List<Point>], mode: Mode, limit: CornerLimit? = none) -> Partition {
+  answer = split_with_holes(rings[0], rings[1..], mode, limit)
+  model.expect_solid_tiling(rings, answer.pieces)
+  expect audit.find_flaw(rings[0], limit else Int.max_value(), answer, holes: rings[1..]) is none
+  answer
+}
+
+fn counts(answer: Partition) -> (Int, Int) { (answer.pieces.size, answer.cuts.size) }
+
+test "a window frame is cut at its four corners" {
+  answer = sound_split([square, window], :thorough)
+  expect answer.pieces.sorted() == [[0, 1, 5, 4], [0, 4, 7, 3], [1, 2, 6, 5], [2, 3, 7, 6]]
+
+  cuts = answer.cuts.sorted_by(cut => cut.from)
+  expect cuts.map(cut => (cut.from, cut.to)) == [(0, 4), (1, 5), (2, 6), (3, 7)]
+  expect answer.pieces[cuts[0].pieces.0] == [0, 1, 5, 4]
+  expect answer.pieces[cuts[0].pieces.1] == [0, 4, 7, 3]
+  expect counts(sound_split([square, window], each(Mode.all), limit: 3)) == (8, 8)
+}
+
+test "pieces run the way that the outline does, whichever way the hole runs" {
+  rings: List<List<Point>> = each([square, window.reversed()], [square.reversed(), window])
+  expect sound_split(rings, :thorough).pieces.sorted()
+    == [[0, 1, 6, 7], [0, 7, 4, 3], [1, 2, 5, 6], [2, 3, 4, 5]]
+}
+
+test "the thorough mode finds the best way round one hole" {
+  corners = outline([(0, 7), (5, 1), (7, 2), (12, 0), (11, 12), (4, 12), (3, 5)])
+  hole = outline([(9, 5), (10, 9), (7, 5)])
+  expect counts(sound_split([corners, hole], :thorough)) == (4, 4)
+  expect counts(sound_split([corners, hole], :thorough, limit: 4)) == (5, 5)
+}
+
+test "a wall with two windows is split" {
+  wall = outline([(0, 0), (15, 0), (15, 9), (0, 9)])
+  rings = [wall, window, outline([(9, 3), (12, 3), (12, 6), (9, 6)])]
+  expect counts(sound_split(rings, each(Mode.all), limit: 3)) == (14, 15)
+
+  answer = sound_split(rings, :thorough)
+  expect 5 <= answer.pieces.size <= min(7, sound_split(rings, :quick).pieces.size)
+  expect answer.cuts.size == answer.pieces.size + 1
+
+  points = rings.flatten()
+  expect answer.pieces.sum(piece => model.area(piece.map(i => points[i]))) == 2 * 117
+}
+
+test "a hole may not touch or cross the outline or another hole" {
+  mode = each(Mode.all)
+  expect split_with_holes(
+    square,
+    [outline([(0, 4), (3, 3), (3, 6)])],
+    mode,
+  ) fails NotSimple.corner_on_side(4, 3)
+  expect split_with_holes(
+    square,
+    [window, outline([(6, 6), (8, 7), (7, 8)])],
+    mode,
+  ) fails NotSimple.repeated_corner(6, 8)
+  expect split_with_holes(
+    square,
+    [outline([(3, 3), (3, 6), (-1, 4)])],
+    mode,
+  ) fails NotSimple.crossing_sides(3, 5 | 6)
+}
+
+test "a hole is refused if it's too small, outside the outline or inside another" {
+  mode = each(Mode.all)
+  expect split_with_holes(
+    square,
+    [window, outline([(1, 1), (2, 1)])],
+    mode,
+  ) fails BadHole.too_few_corners(1)
+  expect split_with_holes(square, [[]], mode) fails BadHole.too_few_corners(0)
+  expect split_with_holes([], [window], mode) fails NotSimple.too_few_corners
+  expect split_with_holes(
+    square,
+    [outline([(10, 1), (12, 1), (11, 3)])],
+    mode,
+  ) fails BadHole.not_inside_outline(0)
+  expect split_with_holes(window, [square], mode) fails BadHole.not_inside_outline(0)
+  expect split_with_holes(
+    square,
+    [outline([(4, 4), (5, 4), (4, 5)]), window],
+    mode,
+  ) fails BadHole.inside_another(0, 1)
+}
+
+test "an empty list of holes changes nothing" {
+  dart = outline([(0, 0), (2, 1), (4, 0), (2, 4)])
+  answer = split_with_holes(dart, [], :thorough, max_corners: 8)
+  expect answer == split(dart, :thorough, max_corners: 8)
+  expect answer.pieces == [[1, 2, 3], [0, 1, 3]]
+  expect answer.cuts.map(cut => (cut.from, cut.to)) == [(1, 3)]
+}
+
+test "stretching a solid across all of Int's range doesn't change its pieces" (
+  seed: u32,
+  mode: Mode,
+) {
+  var rng = random.new(seed)
+  rings = shapes.random_solid(edit rng, 1 + rng.below(3), 20, 9)
+  scale = Int.max_value() / 4
+  stretched = rings.map(ring => ring.map(p => Point { x: p.x * scale, y: p.y * scale }))
+  expect split_with_holes(stretched[0], stretched[1..], mode) == sound_split(rings, mode)
+}
+
+test "any input with holes is split or refused, without a panic" (
+  corners: List<Point>,
+  holes: List<List<Point>>,
+  mode: Mode,
+  limit: CornerLimit?,
+) {
+  (low, high) = (Int.min_value(), Int.max_value())
+  ring = each(corners, outline([(low, low), (high, low), (high, high), (low, high)]))
+  answer = split_with_holes(ring, holes, mode, limit) catch _ { return }
+  expect answer.pieces.sum(piece => piece.size - 2)
+    == ring.size - 2 + holes.sum(hole => hole.size + 2)
+}
