@@ -1,7 +1,8 @@
 // Checks that the quick mode's time grows about as fast as the polygon. It needs 3 GB of memory,
 // and has to be optimized: `stet build slow/growth.stet -o tmp/growth && tmp/growth`.
 
-import convex
+import convex { Point }
+import /bench/holed_shapes { grille, pillars }
 import /bench/large_shapes { Shape }
 
 fn ms_per_million(shape: Shape, millions: Int) -> Int {
@@ -9,6 +10,12 @@ fn ms_per_million(shape: Shape, millions: Int) -> Int {
   started = Clock.monotonic()
   _ = convex.split(corners, :quick)
   (Clock.monotonic() - started).ms() / millions
+}
+
+fn ms_per_million_with_holes(rings: [List<Point>]) -> Int {
+  started = Clock.monotonic()
+  _ = convex.split_with_holes(rings[0], rings[1..], :quick)
+  (Clock.monotonic() - started).ms() * 1_000_000 / rings.sum(ring => ring.size)
 }
 
 fn main() -> u8 {
@@ -19,6 +26,18 @@ fn main() -> u8 {
     Console.print("{shape.name}: a million corners take {small} ms alone, and {large} ms among 16")
 
     // Work that grew with the square would take 16 times as long. Cache misses cost up to twice.
+    if large > 4 * small { keeps_up = false }
+  }
+
+  for (name, few, many) in [
+    ("pillars", pillars(250), pillars(1000)),
+    ("grille", grille(62_500), grille(1_000_000)),
+  ] {
+    small = ms_per_million_with_holes(few)
+    large = ms_per_million_with_holes(many)
+    Console.print(
+      "{name}: a million corners take {small} ms, and {large} ms with 16 times the holes"
+    )
     if large > 4 * small { keeps_up = false }
   }
 

@@ -25,7 +25,7 @@ pub fn best_anchor(outline: Polygon, hole: [Point], limit: Int) -> Int {
     if anchor >= outline.points.size or laps[low] >= hole[0] { continue }
     tied = laps[..anchor] + hole + laps[low..end]
     polygon = Polygon(tied, outline.is_counterclockwise)
-    if fewest_from(polygon, limit, anchor, low, spans_to) is some(count) {
+    if fewest_from(polygon, limit, anchor, low, copy spans_to) is some(count) {
       counts.push((count, anchor))
     }
   }
