@@ -53,6 +53,28 @@ pub fn random_solid(edit rng: random.Rng, holes: Int, size: Int, grid: Int) -> L
   rings
 }
 
+// A dented bowl with a small hole, so most corners can see each other and the hole.
+pub fn bowl_with_hole(edit rng: random.Rng, size: Int) -> List<List<Point>> {
+  loop {
+    bowl = dented_bowl(edit rng, size).map(p => Point { x: p.x * size, y: p.y })
+    middle = Point { x: rng.below(size * size), y: rng.below(size * size) }
+    hole = random_polygon(edit rng, 3 + rng.below(3), size)
+      .map(offset => Point { x: middle.x + offset.x, y: middle.y + offset.y })
+    if model.is_solid([bowl, hole]) { return [bowl, hole] }
+  }
+}
+
+// A room with square pillars at some points of a grid, so nearly every corner lines up with others.
+pub fn room_with_pillars(edit rng: random.Rng, pillars: Int) -> List<List<Point>> {
+  var places = List.filled_by(16, i => Point { x: 2 * (i / 4) + 1, y: 2 * (i % 4) + 1 })
+  rng.shuffle(edit places)
+  [square] + places[..pillars].map(place => {
+    var pillar = square.map(p => Point { x: place.x + p.x / 9, y: place.y + p.y / 9 })
+    pillar.rotate_left(rng.below(4))
+    if rng.below(2) == 0 { pillar.reversed() } else { pillar }
+  })
+}
+
 // Simple polygons that get smaller, placed with no regard for each other.
 pub fn scattered_rings(edit rng: random.Rng, count: Int) -> List<List<Point>> {
   List.filled_by(count, ring => {

@@ -3,6 +3,7 @@ import random
 import ./audit
 import ./model
 import ./shapes { outline, square, window }
+import ./solid_model
 
 // Expects all that both modes promise.
 fn sound_split(rings: [List<Point>], mode: Mode, limit: CornerLimit? = none) -> Partition {
@@ -98,6 +99,71 @@ test "an empty list of holes changes nothing" {
   expect answer == split(dart, :thorough, max_corners: 8)
   expect answer.pieces == [[1, 2, 3], [0, 1, 3]]
   expect answer.cuts.map(cut => (cut.from, cut.to)) == [(1, 3)]
+}
+
+const limits: List<CornerLimit?> = [none, 3, 4, 5, 6, 8]
+
+type Kind = straight_cornered | bowl | pillars
+
+fn small_solid(edit rng: random.Rng, kind: Kind) -> List<List<Point>> {
+  match kind {
+    :bowl => shapes.bowl_with_hole(edit rng, 6 + rng.below(4))
+    :pillars => shapes.room_with_pillars(edit rng, 1 + rng.below(2))
+    :straight_cornered => loop {
+      plain = shapes.random_solid(edit rng, 1 + rng.below(2), 7, 6)
+      rings = plain.map(ring => shapes.with_straight_corners(edit rng, ring))
+      if rings.sum(ring => ring.size) <= 16 { return rings }
+    }
+  }
+}
+
+test "the thorough mode keeps its promise where corners line up or all see each other" {
+  set_time_limit(120s)
+  kind = each(Kind.all)
+  limit = each(limits)
+  var rng = random.new(18)
+  for _ in 0..30 {
+    rings = small_solid(edit rng, kind)
+    most: Int = limit else Int.max_value()
+    answer = sound_split(rings, :thorough, limit)
+    expect answer.pieces.size <= sound_split(rings, :quick, limit).pieces.size
+    if rings.size == 2 {
+      expect answer.pieces.size == solid_model.Puzzle(rings, most).fewest_pieces()
+    } else {
+      expect solid_model.is_best_for_some_ties(rings, most, answer)
+    }
+  }
+}
+
+test "both modes are sound among many holes" {
+  set_time_limit(120s)
+  limit = each(limits)
+  var rng = random.new(19)
+  for _ in 0..40 {
+    room = shapes.room_with_pillars(edit rng, 3 + rng.below(14))
+    for rings in [room, shapes.random_solid(edit rng, 3 + rng.below(4), 50, 20)] {
+      expect sound_split(rings, :thorough, limit).pieces.size
+        <= sound_split(rings, :quick, limit).pieces.size
+    }
+  }
+}
+
+// These are too large for the model. But each turn gives the search another tip and other anchors.
+test "with one hole, turning a solid doesn't change the fewest pieces" {
+  set_time_limit(120s)
+  limit = each(limits)
+  var rng = random.new(20)
+  for _ in 0..15 {
+    bowl = shapes.bowl_with_hole(edit rng, 20 + rng.below(20))
+    for rings in [bowl, shapes.random_solid(edit rng, 1, 40, 16)] {
+      fewest = sound_split(rings, :thorough, limit).pieces.size
+      var turned = copy rings
+      for _ in 0..3 {
+        turned = turned.map(ring => ring.reversed().map(p => Point { x: -p.y, y: p.x }))
+        expect sound_split(turned, :thorough, limit).pieces.size == fewest
+      }
+    }
+  }
 }
 
 test "stretching a solid across all of Int's range doesn't change its pieces" (
