@@ -61,3 +61,12 @@ test "with one hole, the thorough mode gives the fewest pieces" {
     }
   }
 }
+
+test "the thorough mode searches again when a better split has other ties" {
+  points = shapes.outline([(3, 6), (8, 8), (6, 1), (2, 2)])
+    + shapes.outline([(3, 4), (4, 5), (3, 3)])
+    + shapes.outline([(5, 5), (7, 7), (6, 7)])
+  solid = Solid.with_holes(points, [4, 3, 3])
+  expect split_keeping(solid, 10, ties.among(solid, split_quickly(solid, 10).cuts)).pieces.size == 7
+  expect split_thoroughly(solid, 10).pieces.size == 6
+}
