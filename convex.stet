@@ -14,6 +14,7 @@ import ./src/quick
 import ./src/solid { Solid }
 import ./src/sweep
 import ./src/thorough
+import ./src/tiling
 
 pub type Point = geometry.Point
 pub type Partition = partition.Partition
@@ -119,13 +120,32 @@ pub fn split_with_holes(
   mode: Mode,
   max_corners: CornerLimit? = none,
 ) -> Partition fails NotSimple | BadHole {
+  spec all = corners + holes.flat_map(hole => hole)
+  spec ring_sizes = [corners.size] + holes.map(hole => hole.size)
+
+  // A ring is only refused for a fault that it has.
+  claim if fails NotSimple(fault) { sweep.has_fault(all, ring_sizes, fault) }
+  claim if fails BadHole(fault) { solid.names_real_holes(ring_sizes, fault) }
+
+  // Every call ends. It can only panic at one of the checks on its own work.
+  claim terminates
+  claim never panics except [quick.bad_triangles, thorough.no_split_found, tiling.bad_pieces]
+
   if holes.is_empty() { return split(corners, mode, max_corners) }
 
   points = corners + holes.flatten()
-  solid = Solid.with_holes(points, [corners.size] + holes.map(hole => hole.size))
+  sizes = [corners.size] + holes.map(hole => hole.size)
+  proof sizes_add_up(holes)
+  solid = Solid.with_holes(points, sizes)
   limit: Int = max_corners else points.size
   match mode {
     :quick => with_holes.split_quickly(solid, limit)
     :thorough => with_holes.split_thoroughly(solid, limit)
   }
+}
+
+proof fn sizes_add_up(holes: [List<Point>]) {
+  claim holes.map(hole => hole.size).sum() == holes.flat_map(hole => hole).size
+
+  if not holes.is_empty() { sizes_add_up(holes[..holes.size - 1]) }
 }

@@ -12,37 +12,52 @@ part of thorough
 // The hole's path goes from its tip and back to it. Returns a corner of the outline.
 pub fn best_anchor(outline: Polygon, hole: [Point], limit: Int) -> Int {
   require limit >= 3 and hole.size > 0
+  claim 0 <= result < outline.points.size
 
   // The hole is only here to leave room for itself before any window.
   laps = hole + outline.points + outline.points
+  var window = Polygon(laps, outline.is_counterclockwise)
   var spans_to = List.filled(laps.size, List<Span>()), counts = List<(Int, Int)>()
   for low in reverse hole.size..laps.size - 1 {
+    invariant are_solved(window, limit, spans_to) and start_from(low, spans_to)
+    invariant window.is_counterclockwise == outline.is_counterclockwise
+    invariant window.points == laps[..min(low + outline.points.size + 1, laps.size)]
+
+    spec wider = window
     end = min(low + outline.points.size + 1, laps.size)
+    window = Polygon(laps[..end], outline.is_counterclockwise)
+    proof stay_solved(wider, window, limit, low, spans_to)
     spans_to.truncate(end)
-    solve_spans_from(Polygon(laps[..end], outline.is_counterclockwise), limit, low, edit spans_to)
+    solve_spans_from(window, limit, low, edit spans_to)
 
     anchor = low - hole.size
     if anchor >= outline.points.size or laps[low] >= hole[0] { continue }
-    tied = laps[..anchor] + hole + laps[low..end]
-    polygon = Polygon(tied, outline.is_counterclockwise)
-    if fewest_from(polygon, limit, anchor, low, copy spans_to) is some(count) {
-      counts.push((count, anchor))
-    }
+    points = laps[..anchor] + hole + laps[low..end]
+    tied = Polygon(points, outline.is_counterclockwise)
+    proof stay_solved(window, tied, limit, low, spans_to)
+    count = fewest_from(tied, limit, anchor, low, edit spans_to)
+    proof stay_solved(tied, window, limit, low, spans_to)
+    counts.push((count else continue, anchor))
   }
 
   (counts.min() else no_split_found()).1
 }
 
-// The fewest pieces of the ring from `start` to the last corner, given the spans from `solved` on.
+// Returns the fewest pieces of the ring from `start` to the last corner, given the spans from
+// `solved` on. It leaves just those in the table.
 fn fewest_from(
   polygon: Polygon,
   limit: Int,
   start: Int,
   solved: Int,
-  take spans_to: List<List<Span>>,
+  edit spans_to: List<List<Span>>,
 ) -> Int? {
   require limit >= 3 and 0 <= start < solved < polygon.points.size
+  proved require are_solved(polygon, limit, spans_to)
+  claim are_solved(polygon, limit, spans_to) and start_from(solved, spans_to)
 
   for low in reverse start..solved { solve_spans_from(polygon, limit, low, edit spans_to) }
-  spans_to[polygon.points.size - 1].first_where(span => span.low == start)?.pieces
+  count = spans_to[polygon.points.size - 1].first_where(span => span.low == start)?.pieces
+  for edit spans in spans_to { spans.retain(span => span.low >= solved) }
+  count
 }

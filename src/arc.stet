@@ -11,6 +11,7 @@ pub data Arc { after_start: Int, before_end: Int, is_flat: Bool, corners: ProofO
 pub spec fn Arc.runs(self, shape: Outline, start: Int, end: Int) -> Bool {
   last = @corners.size - 1
   (if @is_flat { shape.is_straight(@corners) } else { shape.is_convex(@corners) })
+    and (@is_flat or shape.has_no_repeat(@corners))
     and (@corners[0], @corners[1]) == (start, @after_start)
     and (@corners[last - 1], @corners[last]) == (@before_end, end)
 }

@@ -3,17 +3,29 @@
 
 import ./geometry { Point, cross }
 
+// An area can overflow an i128, so it's added up as high * base + low.
+const base: i128 = 1 << 64
+
 // Whether the ring of the corners in start..end has a positive area.
 pub fn is_counterclockwise(points: [Point], start: Int, end: Int) -> Bool {
   require 0 <= start < end <= points.size
+  claim result == (ring_area(points, range_list(start, end)) > 0)
 
-  // The area can overflow an i128, so it's kept as high * base + low.
-  base: i128 = 1 << 64
   var high: i128 = 0, low: i128 = 0
   for corner in start..end {
+    invariant -base < low < base and (start - corner) * base <= high <= (corner - start) * base
+    invariant high * base + low
+      == if corner < end {
+        swept(points, range_list(start, corner + 1))
+      } else {
+        ring_area(points, range_list(start, end))
+      }
+
     term = cross(points[corner], points[if corner + 1 == end { start } else { corner + 1 }])
     low += term % base
-    high += term / base + low / base
+    carry = term / base + low / base
+    prove -base < carry < base and -(1 << 56) * base <= high <= (1 << 56) * base
+    high += carry
     low %= base
   }
 
@@ -27,6 +39,15 @@ pub spec fn ring_area(points: [Point], ring: [Int]) -> Int {
   } else {
     swept(points, ring) + wedge(points, ring[ring.size - 1], ring[0])
   }
+}
+
+// The size of the first ring's area, less those of the others. The rings have these sizes, and
+// their corners follow each other in the list.
+pub spec fn solid_area(points: [Point], sizes: [Int]) -> Int {
+  if sizes.is_empty() { return 0 }
+  earlier = sizes[..sizes.size - 1]
+  last = ring_area(points, range_list(earlier.sum(), sizes.sum())).abs()
+  if earlier.is_empty() { last } else { solid_area(points, earlier) - last }
 }
 
 // The area that a line from the origin sweeps out as it follows a path.

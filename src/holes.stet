@@ -10,6 +10,9 @@ import ./tiling
 import ./triangles { Triangle, triangulate }
 
 pub fn split_quickly(solid: Solid, limit: Int) -> Partition {
+  require limit >= 3
+  claim tiling.tiles(solid, limit, result)
+
   pieces: List<List<Int>> = triangulate(solid).map(triangle => {
     Triangle { low, middle, high } = triangle
     if solid.polygon.is_dent(low, middle, high) { [low, high, middle] } else { [low, middle, high] }
@@ -20,9 +23,15 @@ pub fn split_quickly(solid: Solid, limit: Int) -> Partition {
 
 // Keeps the quick mode's answer unless there's a better one.
 pub fn split_thoroughly(solid: Solid, limit: Int) -> Partition {
+  require limit >= 3
+  claim tiling.tiles(solid, limit, result)
+
   fewest_cuts = thorough.fewest_conceivable_cuts(solid, limit)
   var best = split_quickly(solid, limit)
   while best.cuts.size > fewest_cuts {
+    decreases best.pieces.size
+    invariant tiling.tiles(solid, limit, best)
+
     // With several holes, a better split may leave a tie needless, and then has other ties to try.
     // So this only stops at a split that can't be beaten with its own ties.
     kept = if solid.hole_count() == 1 {
@@ -42,7 +51,10 @@ pub fn split_thoroughly(solid: Solid, limit: Int) -> Partition {
 
 // Every split has some tie, so the best for a solid's only hole leads to the fewest pieces of all.
 fn best_tie(solid: Solid, limit: Int) -> Tie {
-  tip = solid.tips()[0].corner
+  require limit >= 3
+  claim result.is_within(solid)
+
+  tip = (solid.tips().first() else thorough.no_split_found()).corner
   points = solid.polygon.points
   outline = Polygon(points[..solid.rings.sizes[0]], solid.polygon.is_counterclockwise)
   hole = ties.round_hole(solid, tip).map(corner => points[corner])
@@ -51,6 +63,10 @@ fn best_tie(solid: Solid, limit: Int) -> Tie {
 
 // Finds the fewest pieces that keep these ties, and then removes any tie that they don't need.
 fn split_keeping(solid: Solid, limit: Int, kept: [Tie]) -> Partition {
+  require limit >= 3
+  proved require every tie in kept { tie.is_within(solid) }
+  claim tiling.tiles(solid, limit, result)
+
   ring = ties.ring_along(solid, kept)
   points = ring.map(corner => solid.polygon.points[corner])
   bases = thorough.search(Polygon(points, solid.polygon.is_counterclockwise), limit)
@@ -59,5 +75,9 @@ fn split_keeping(solid: Solid, limit: Int, kept: [Tie]) -> Partition {
 }
 
 fn finish(solid: Solid, limit: Int, pieces: [List<Int>]) -> Partition {
+  require limit >= 3
+  proved require every piece in pieces { piece.size >= 3 and solid.polygon.has_all(piece) }
+  claim tiling.tiles(solid, limit, result)
+
   tiling.checked(solid, limit, merge.without_needless_cuts(solid, limit, pieces))
 }

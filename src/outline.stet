@@ -42,6 +42,17 @@ pub spec fn Outline.never_turns_back(self, path: [Int]) -> Bool {
   }
 }
 
+// No two of the path's corners are in the same place.
+pub spec fn Outline.has_no_repeat(self, path: [Int]) -> Bool {
+  opaque
+
+  claim if are_distinct(@points) and rises(path, @points.size) { result }
+
+  every j in 0..path.size {
+    every i in 0..j { @at(path[i]) != @at(path[j]) }
+  }
+}
+
 // The path lists corners of a polygon of this size, in rising order and so with none twice.
 pub spec fn rises(path: [Int], size: Int) -> Bool {
   (every i in 0..path.size { 0 <= path[i] < size }) and every j in 0..path.size {

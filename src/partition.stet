@@ -36,6 +36,19 @@ pub spec fn Cut.joins(self, pieces: [List<Int>]) -> Bool {
     and has_step(pieces[outer], @from, @to)
 }
 
+// The same for pieces that needn't be in rising order, or in any order themselves.
+pub spec fn Cut.is_between(self, pieces: [List<Int>]) -> Bool {
+  @from < @to
+    and runs_along(pieces, @pieces.0, @to, @from)
+    and runs_along(pieces, @pieces.1, @from, @to)
+}
+
+// The piece with this index has a side from one corner to the other.
+pub spec fn runs_along(pieces: [List<Int>], index: Int, from: Int, to: Int) -> Bool {
+  0 <= index < pieces.size
+    and (has_step(pieces[index], from, to) or has_ends(pieces[index], to, from))
+}
+
 spec fn has_ends(piece: [Int], from: Int, to: Int) -> Bool {
   piece.size > 0 and piece[0] == from and piece[piece.size - 1] == to
 }

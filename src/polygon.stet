@@ -43,6 +43,10 @@ pub fn Polygon.is_dent(self, a: Int, b: Int, c: Int) -> Bool {
   @turn(a, b, c) < 0
 }
 
+pub spec fn Polygon.has_all(self, corners: [Int]) -> Bool {
+  every corner in corners { 0 <= corner < @points.size }
+}
+
 pub spec fn Polygon.has_corners(self, a: Int, b: Int, c: Int) -> Bool {
   0 <= a < @points.size and 0 <= b < @points.size and 0 <= c < @points.size
 }

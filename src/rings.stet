@@ -10,6 +10,16 @@ pub type Rings {
   // The ring of each corner after the outline's, so that a polygon without holes needs no table.
   later_rings: List<Int>,
 }
+  claim @sizes.size > 0 and @starts.size == @sizes.size + 1 and every size in @sizes { size >= 0 }
+  claim every ring, start in @starts {
+    start == @sizes[..ring].sum() and 0 <= start <= @sizes.sum()
+  }
+  claim @starts[1] + @later_rings.size == @sizes.sum()
+  claim every i, ring in @later_rings {
+    0 < ring < @sizes.size and @starts[ring] <= @starts[1] + i < @starts[ring + 1]
+  }
+
+pub spec fn Rings.has(self, corner: Int) -> Bool { 0 <= corner < @sizes.sum() }
 
 // The corner that follows this one in its own ring, if the rings have these sizes.
 pub spec fn corner_after(sizes: [Int], corner: Int) -> Int {
@@ -20,8 +30,18 @@ pub spec fn corner_after(sizes: [Int], corner: Int) -> Int {
 }
 
 pub fn Rings.new(sizes: [Int]) -> Rings {
+  proved require sizes.size > 0 and sizes.sum() <= 1 << 56 and every size in sizes { size >= 0 }
+  claim result.sizes == sizes
+
   var starts: List<Int> = [0], later_rings = List<Int>()
   for ring, size in sizes {
+    invariant starts.size == ring + 1
+    invariant every i, start in starts { start == sizes[..i].sum() and 0 <= start <= sizes.sum() }
+    invariant later_rings.size == if ring == 0 { 0 } else { starts[ring] - sizes[0] }
+    invariant every i, other in later_rings {
+      0 < other < ring and starts[other] <= sizes[0] + i < starts[other + 1]
+    }
+
     starts.push(starts[ring] + size)
     if ring > 0 { later_rings.grow_by(size, ring) }
   }
@@ -30,15 +50,41 @@ pub fn Rings.new(sizes: [Int]) -> Rings {
 }
 
 pub fn Rings.ring_of(self, corner: Int) -> Int {
+  proved require @has(corner)
+  claim 0 <= result < @sizes.size and @starts[result] <= corner < @starts[result + 1]
+
   if corner < @starts[1] { 0 } else { @later_rings[corner - @starts[1]] }
 }
 
 pub fn Rings.next(self, corner: Int) -> Int {
+  proved require @has(corner)
+  claim @has(result) and result == corner_after(@sizes, corner)
+
   ring = @ring_of(corner)
+  proof stays_in_ring(@sizes, ring, corner)
   if corner + 1 == @starts[ring + 1] { @starts[ring] } else { corner + 1 }
 }
 
 pub fn Rings.previous(self, corner: Int) -> Int {
+  proved require @has(corner)
+  claim @has(result) and corner_after(@sizes, result) == corner
+
   ring = @ring_of(corner)
-  if corner == @starts[ring] { @starts[ring + 1] - 1 } else { corner - 1 }
+  before = if corner == @starts[ring] { @starts[ring + 1] - 1 } else { corner - 1 }
+  proof stays_in_ring(@sizes, ring, before)
+  before
+}
+
+proof fn stays_in_ring(sizes: [Int], ring: Int, corner: Int) {
+  require 0 <= ring < sizes.size, every size in sizes { size >= 0 }
+
+  spec start = sizes[..ring].sum()
+  spec end = sizes[..ring + 1].sum()
+
+  require start <= corner < end
+  decreases sizes.size
+
+  claim corner_after(sizes, corner) == if corner + 1 == end { start } else { corner + 1 }
+
+  if ring < sizes.size - 1 { stays_in_ring(sizes[..sizes.size - 1], ring, corner) }
 }

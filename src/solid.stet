@@ -1,6 +1,8 @@
 // A simple polygon less its holes, which are known to be simple, inside it and apart.
 
-import ./area
+part proofs/edge
+
+import ./area { ring_area, solid_area, swept, wedge }
 import ./geometry { Point, are_distinct }
 import ./polygon { Polygon }
 import ./rings { Rings }
@@ -33,6 +35,22 @@ pub type Solid {
 }
   claim are_distinct(@polygon.points)
   claim every stop in @stops { stop.is_within(@polygon.points.size) }
+  claim @rings.sizes.sum() == @polygon.points.size and every size in @rings.sizes { size >= 3 }
+  claim 3 <= @rings.sizes[0] <= @polygon.points.size
+  claim @is_on_left.size == @rings.sizes.size and @is_on_left[0] == @polygon.is_counterclockwise
+  claim every ring, is_left in @is_on_left {
+    is_left == ((area_of(@polygon.points, @rings, ring) > 0) == (ring == 0))
+  }
+
+// The rings have these sizes, the outline's first.
+pub spec fn names_real_holes(sizes: [Int], fault: BadHole) -> Bool {
+  holes = sizes.size - 1
+  match fault {
+    :too_few_corners(hole) => 0 <= hole < holes and sizes[hole + 1] < 3
+    :not_inside_outline(hole) => 0 <= hole < holes
+    :inside_another(inner, outer) => 0 <= inner < holes and 0 <= outer < holes
+  }
+}
 
 pub fn Solid.new(points: [Point]) -> Solid fails NotSimple {
   claim if succeeds { result.polygon.points == points }
@@ -43,6 +61,14 @@ pub fn Solid.new(points: [Point]) -> Solid fails NotSimple {
 
 // The points are those of rings of these sizes, the outline's first.
 pub fn Solid.with_holes(points: [Point], sizes: [Int]) -> Solid fails NotSimple | BadHole {
+  proved require sizes.size > 0 and sizes.sum() == points.size and every size in sizes { size >= 0 }
+  claim if succeeds {
+    result.polygon.points == points and result.rings.sizes == sizes
+  }
+
+  claim if fails NotSimple(fault) { sweep.has_fault(points, sizes, fault) }
+  claim if fails BadHole(fault) { names_real_holes(sizes, fault) }
+
   if sizes[1..].find_where(size => size < 3) is some(hole) { fail BadHole.too_few_corners(hole) }
   solid = of_rings(points, sizes)
 
@@ -61,6 +87,14 @@ pub fn Solid.with_holes(points: [Point], sizes: [Int]) -> Solid fails NotSimple 
 }
 
 fn of_rings(points: [Point], sizes: [Int]) -> Solid fails NotSimple {
+  proved require sizes.size > 0 and sizes.sum() == points.size and sizes[0] >= 0
+  proved require every ring in 1..sizes.size { sizes[ring] >= 3 }
+  claim if succeeds {
+    result.polygon.points == points and result.rings.sizes == sizes
+  }
+
+  claim if fails fault { sweep.has_fault(points, sizes, fault) }
+
   rings = Rings(sizes)
   stops = sweep.sweep(points, rings)
   is_on_left = List.filled_by(sizes.size, ring => {
@@ -74,6 +108,10 @@ pub fn Solid.hole_count(self) -> Int { @rings.sizes.size - 1 }
 
 // Returns the stop at each hole's *tip*, which is its leftmost corner, from left to right.
 pub fn Solid.tips(self) -> List<Stop> {
+  claim every tip in result {
+    tip.is_within(@polygon.points.size) and tip.corner >= @rings.sizes[0]
+  }
+
   var is_met = List.filled(@rings.sizes.size, false), tips = List<Stop>()
   for stop in @stops {
     ring = @rings.ring_of(stop.corner)
@@ -96,6 +134,7 @@ pub fn Solid.is_floor(self, side: Int) -> Bool {
 // followed the other way round from the outline.
 pub fn Solid.after(self, corner: Int) -> Int {
   require 0 <= corner < @polygon.points.size
+  claim 0 <= result < @polygon.points.size
 
   if @runs_with_pieces(corner) { @rings.next(corner) } else { @rings.previous(corner) }
 }

@@ -65,8 +65,12 @@ spec fn Side.is_of(self, points: [Point], rings: Rings) -> Bool {
 // Returns a stop for each corner, from left to right. The block size only affects the speed.
 pub fn sweep(points: [Point], rings: Rings, block_size: BlockSize = 128) -> List<Stop>
     fails NotSimple {
+  proved require rings.sizes.sum() == points.size
   claim if fails fault { has_fault(points, rings.sizes, fault) }
-  claim if succeeds { result.size == points.size >= 3 and are_distinct(points) }
+  claim if succeeds {
+    result.size == points.size >= rings.sizes[0] >= 3 and are_distinct(points)
+  }
+
   claim if succeeds {
     every stop in result { stop.is_within(points.size) }
   }
@@ -111,7 +115,7 @@ fn left_to_right(points: [Point]) -> List<Int> fails NotSimple {
 // Moves the line past a corner. The line holds the sides that it crosses, from the bottom up.
 fn pass_corner(edit line: SweepLine<Side>, points: [Point], rings: Rings, corner: Int) -> Stop
     fails NotSimple {
-  proved require 0 <= corner < points.size
+  proved require 0 <= corner < points.size and rings.sizes.sum() == points.size
   proved require every side: Side {
     if line.holds(side) { side.is_of(points, rings) and side.left < points[corner] }
   }
@@ -157,6 +161,7 @@ fn pass_corner(edit line: SweepLine<Side>, points: [Point], rings: Rings, corner
 // Returns the sides whose left end is this corner, from the top down.
 fn starting_sides(points: [Point], rings: Rings, corner: Int) -> List<Side> {
   require 0 <= corner < points.size
+  proved require rings.sizes.sum() == points.size
   claim every side in result { side.is_of(points, rings) and side.left == points[corner] }
 
   left = points[corner]

@@ -111,6 +111,7 @@ fn solve_spans_from(polygon: Polygon, limit: Int, low: Int, edit spans_to: List<
   require limit >= 3 and 0 <= low < polygon.points.size
   proved require are_solved(polygon, limit, spans_to)
   claim are_solved(polygon, limit, spans_to)
+  claim if start_from(low, old spans_to) { start_from(low, spans_to) }
 
   size = polygon.points.size
   var chains_to = List.filled(size, List<Chain>())

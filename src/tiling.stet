@@ -2,12 +2,21 @@
 // proved to work, so this checks them, in linear time.
 
 import ./arc
-import ./partition { Cut, Partition }
+import ./partition { Cut, Partition, runs_along }
 import ./polygon { Polygon }
 import ./solid { Solid }
 
+// What's checked of every answer.
+pub spec fn tiles(solid: Solid, limit: Int, answer: Partition) -> Bool {
+  (every piece in answer.pieces { piece.size <= limit and solid.polygon.has_all(piece) })
+    and (every cut in answer.cuts { cut.is_between(answer.pieces) })
+    and answer.cuts.size == answer.pieces.size + solid.rings.sizes.size - 2
+}
+
 // The pieces may start at any of their corners.
 pub fn checked(solid: Solid, limit: Int, take pieces: List<List<Int>>) -> Partition {
+  claim tiles(solid, limit, result)
+
   for edit piece in pieces {
     piece.rotate_left(piece.find_min_by(corner => corner) else bad_pieces())
     if piece.size > limit or not is_convex(solid.polygon, piece) { bad_pieces() }
@@ -21,6 +30,8 @@ pub fn checked(solid: Solid, limit: Int, take pieces: List<List<Int>>) -> Partit
 pub fn bad_pieces() -> never { panic("the pieces don't tile the solid") }
 
 fn is_convex(polygon: Polygon, piece: [Int]) -> Bool {
+  claim if result { polygon.has_all(piece) }
+
   if piece.size < 3 or piece.any(corner => not (0 <= corner < polygon.points.size)) { return false }
 
   points = piece.map(corner => polygon.points[corner])
@@ -32,12 +43,18 @@ fn is_convex(polygon: Polygon, piece: [Int]) -> Bool {
 
 // Pairs off the pieces' sides, which has to leave just the solid's own.
 pub fn cuts_between(solid: Solid, pieces: [List<Int>]) -> List<Cut> {
+  claim every cut in result { cut.is_between(pieces) }
+
   // The sides that some piece has yet to run along, each with any piece that's across it.
   var awaited = Map<(Int, Int), Int?>(), cuts = List<Cut>()
   for corner in 0..solid.polygon.points.size { awaited[(corner, solid.after(corner))] = none }
 
   for index, piece in pieces {
+    invariant are_across(awaited, pieces) and every cut in cuts { cut.is_between(pieces) }
+
     for i, from in piece {
+      invariant are_across(awaited, pieces) and every cut in cuts { cut.is_between(pieces) }
+
       to = piece[(i + 1) % piece.size]
       across = awaited.swap_remove((from, to)) else {
         if from == to or awaited.put((to, from), index) is not none { bad_pieces() }
@@ -57,4 +74,12 @@ pub fn cuts_between(solid: Solid, pieces: [List<Int>]) -> List<Cut> {
 
   if not awaited.is_empty() { bad_pieces() }
   cuts
+}
+
+spec fn are_across(awaited: Map<(Int, Int), Int?>, pieces: [List<Int>]) -> Bool {
+  every side, across in awaited {
+    if across is some(index) {
+      side.0 != side.1 and runs_along(pieces, index, side.1, side.0)
+    }
+  }
 }

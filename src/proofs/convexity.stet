@@ -66,7 +66,7 @@ pub spec fn Outline.bulges(self, path: [Int]) -> Bool {
 
 // A triangle stands on the side that closes a convex ring, and makes no dent at either end of it.
 pub proof fn faces_an_apex(outline: Outline, ring: [Int], apex: Int) {
-  require are_distinct(outline.points), outline.is_convex(ring)
+  require outline.is_convex(ring), outline.has_no_repeat(ring)
 
   spec last = ring.size - 1
 
@@ -198,13 +198,14 @@ proof fn quadrilateral(outline: Outline, a: Int, b: Int, c: Int, d: Int) {
 pub proof fn leaves_the_line(outline: Outline, path: [Int], corner: Int) {
   require outline.is_straight(path), path[path.size - 1] < corner < outline.points.size
   require outline.bend(path[0], path[path.size - 1], corner) > 0
-  claim outline.is_convex(path + [corner])
+  claim outline.is_convex(path + [corner]) and outline.has_no_repeat(path + [corner])
 }
 
 pub proof fn heads_home(outline: Outline, ring: [Int], corner: Int) {
   require outline.is_convex(ring), ring[ring.size - 1] < corner < outline.points.size
   require lies_between(outline.at(ring[ring.size - 1]), outline.at(corner), outline.at(ring[0]))
   claim outline.is_convex(ring + [corner])
+  claim if outline.has_no_repeat(ring) { outline.has_no_repeat(ring + [corner]) }
 
   start = ring[0]
   end = ring[ring.size - 1]
@@ -216,6 +217,11 @@ pub proof fn heads_home(outline: Outline, ring: [Int], corner: Int) {
   }
 
   bend_between(outline, end, corner, start, start, ring[peak])
+  bend_between(outline, end, corner, start, end, ring[peak])
+  prove every i in 0..ring.size { outline.at(ring[i]) != outline.at(corner) } by {
+    prove outline.never_turns_back(ring)
+    cases i < peak
+  }
 }
 
 pub proof fn takes_a_corner(outline: Outline, path: [Int], corner: Int, peak: Int) {
@@ -223,6 +229,9 @@ pub proof fn takes_a_corner(outline: Outline, path: [Int], corner: Int, peak: In
   require rises(path, outline.points.size), outline.never_turns_back(path)
   require outline.faces(path, corner), outline.bend(path[0], path[peak], corner) > 0
   claim outline.is_convex(path + [corner])
+  claim if peak == path.size - 1 and outline.has_no_repeat(path) {
+    outline.has_no_repeat(path + [corner])
+  }
 }
 
 // The area of a convex ring has the sign of the way that the polygon runs.
@@ -307,4 +316,14 @@ pub proof fn has_no_dents(outline: Outline) {
       every a in 0..b { outline.bend(a, b, c) >= 0 }
     }
   }
+}
+
+// Whether a ring is convex depends only on where its corners are.
+pub proof fn is_convex_elsewhere(here: Outline, there: Outline, ring: [Int]) {
+  require here.is_convex(ring), here.is_counterclockwise == there.is_counterclockwise
+  require every corner in ring {
+    corner < there.points.size and here.at(corner) == there.at(corner)
+  }
+
+  claim there.is_convex(ring)
 }

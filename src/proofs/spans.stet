@@ -17,6 +17,36 @@ spec fn Span.is_solved(self, polygon: Polygon, limit: Int, high: Int) -> Bool {
         and are_cuts_of(@chain, @cuts)))
 }
 
+spec fn start_from(low: Int, spans_to: [List<Span>]) -> Bool {
+  every spans in spans_to {
+    every span in spans { span.low >= low }
+  }
+}
+
+// Spans don't depend on the corners before them or after them.
+proof fn stay_solved(
+  old_one: Polygon,
+  new_one: Polygon,
+  limit: Int,
+  low: Int,
+  spans_to: [List<Span>],
+) {
+  require are_solved(old_one, limit, spans_to), 0 <= low, start_from(low, spans_to)
+  require new_one.is_counterclockwise == old_one.is_counterclockwise
+  require new_one.points.size <= old_one.points.size
+  require every i in low..new_one.points.size { new_one.points[i] == old_one.points[i] }
+  claim are_solved(new_one, limit, spans_to[..new_one.points.size])
+
+  prove every high in 0..new_one.points.size {
+    every span in spans_to[high] { span.is_solved(new_one, limit, high) }
+  } by {
+    prove span.is_solved(old_one, limit, high)
+    if high != span.low + 1 {
+      outline.is_convex_elsewhere(old_one.outline(), new_one.outline(), span.chain)
+    }
+  }
+}
+
 // The chains that start at `low` and end before `high` are sound.
 spec fn are_chains(
   polygon: Polygon,
