@@ -122,10 +122,41 @@ pub fn split_with_holes(
 ) -> Partition fails NotSimple | BadHole {
   spec all = corners + holes.flat_map(hole => hole)
   spec ring_sizes = [corners.size] + holes.map(hole => hole.size)
+  spec outer = range_list(0, corners.size)
+  spec shape = Outline { points: all, is_counterclockwise: ring_area(all, outer) > 0 }
+
+  // Without holes, it's just `split`.
+  claim if holes.is_empty() and split(corners, mode, max_corners) returns answer {
+    succeeds and result == answer
+  }
+
+  claim if holes.is_empty() and split(corners, mode, max_corners) fails fault {
+    fails NotSimple(same) and same == fault
+  }
 
   // A ring is only refused for a fault that it has.
   claim if fails NotSimple(fault) { sweep.has_fault(all, ring_sizes, fault) }
   claim if fails BadHole(fault) { solid.names_real_holes(ring_sizes, fault) }
+
+  // Two kinds of fault are always found.
+  claim if ring_sizes.any(size => size < 3) or not are_distinct(all) { fails }
+
+  // Every piece is convex and within the limit, and starts at its lowest corner.
+  claim if succeeds and not holes.is_empty() {
+    every piece in result.pieces {
+      shape.is_convex_in_any_order(piece) and every corner in piece { piece[0] <= corner }
+    }
+  }
+
+  claim if succeeds and max_corners is some(most) {
+    every piece in result.pieces { piece.size <= most }
+  }
+
+  // Each hole takes one more cut, and each cut is a side of the two pieces that it names.
+  claim if succeeds { result.cuts.size == result.pieces.size + holes.size - 1 }
+  claim if succeeds {
+    every cut in result.cuts { cut.is_between(result.pieces) }
+  }
 
   // Every call ends. It can only panic at one of the checks on its own work.
   claim terminates
@@ -133,9 +164,7 @@ pub fn split_with_holes(
 
   if holes.is_empty() { return split(corners, mode, max_corners) }
 
-  points = corners + holes.flatten()
-  sizes = [corners.size] + holes.map(hole => hole.size)
-  proof sizes_add_up(holes)
+  (points, sizes) = as_one_list(corners, holes)
   solid = Solid.with_holes(points, sizes)
   limit: Int = max_corners else points.size
   match mode {
@@ -144,8 +173,30 @@ pub fn split_with_holes(
   }
 }
 
-proof fn sizes_add_up(holes: [List<Point>]) {
-  claim holes.map(hole => hole.size).sum() == holes.flat_map(hole => hole).size
+// Returns the corners of all the rings, and how many each ring has.
+fn as_one_list(corners: [Point], holes: [List<Point>]) -> (List<Point>, List<Int>) {
+  claim result.0 == corners + holes.flat_map(hole => hole)
+  claim result.1 == [corners.size] + holes.map(hole => hole.size)
+    and result.1.sum() == result.0.size
 
-  if not holes.is_empty() { sizes_add_up(holes[..holes.size - 1]) }
+  var points = copy corners, sizes: List<Int> = [corners.size]
+  for hole in holes {
+    points.extend(hole)
+    sizes.push(hole.size)
+  }
+
+  (points, sizes)
+}
+
+pub proof fn thorough_is_never_worse_with_holes(
+  corners: [Point],
+  holes: [List<Point>],
+  max_corners: CornerLimit?,
+) {
+  claim if split_with_holes(corners, holes, :quick, max_corners) returns quickly
+      and split_with_holes(corners, holes, :thorough, max_corners) returns thoroughly {
+    thoroughly.pieces.size <= quickly.pieces.size
+  }
+
+  if holes.is_empty() { thorough_is_never_worse(corners, max_corners) }
 }

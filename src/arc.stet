@@ -60,7 +60,9 @@ pub fn Arc.grown(self, polygon: Polygon, start: Int, end: Int, corner: Int) -> A
 }
 
 pub fn is_convex_piece(polygon: Polygon, piece: [Int]) -> Bool {
-  claim if result { polygon.outline().is_convex(piece) }
+  claim if result {
+    polygon.outline().is_convex(piece) and polygon.outline().has_no_repeat(piece)
+  }
 
   if piece.size < 3 or not (0 <= piece[0] < piece[1] < polygon.points.size) { return false }
   var arc = Arc.of_one_side(piece[0], piece[1])

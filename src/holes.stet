@@ -25,6 +25,7 @@ pub fn split_quickly(solid: Solid, limit: Int) -> Partition {
 pub fn split_thoroughly(solid: Solid, limit: Int) -> Partition {
   require limit >= 3
   claim tiling.tiles(solid, limit, result)
+  claim result.pieces.size <= split_quickly(solid, limit).pieces.size
 
   fewest_cuts = thorough.fewest_conceivable_cuts(solid, limit)
   var best = split_quickly(solid, limit)

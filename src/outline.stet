@@ -34,6 +34,22 @@ pub spec fn Outline.is_convex(self, ring: [Int]) -> Bool {
     and any i in 1..ring.size - 1 { @bend(ring[0], ring[i], ring[ring.size - 1]) > 0 }
 }
 
+// The same for a piece beside a hole, whose corners can be in any order of their indexes. It has no
+// corner twice.
+pub spec fn Outline.is_convex_in_any_order(self, ring: [Int]) -> Bool {
+  opaque
+
+  claim if result {
+    ring.size >= 3 and every corner in ring { 0 <= corner < @points.size }
+  }
+
+  ring.size >= 3
+    and (every corner in ring { 0 <= corner < @points.size })
+    and @has_no_repeat(ring)
+    and @never_turns_back(ring)
+    and any i in 1..ring.size - 1 { @bend(ring[0], ring[i], ring[ring.size - 1]) > 0 }
+}
+
 pub spec fn Outline.never_turns_back(self, path: [Int]) -> Bool {
   every k in 0..path.size {
     every j in 0..k {

@@ -37,6 +37,8 @@ pub type Solid {
   claim every stop in @stops { stop.is_within(@polygon.points.size) }
   claim @rings.sizes.sum() == @polygon.points.size and every size in @rings.sizes { size >= 3 }
   claim 3 <= @rings.sizes[0] <= @polygon.points.size
+  claim @polygon.is_counterclockwise
+    == (ring_area(@polygon.points, range_list(0, @rings.sizes[0])) > 0)
   claim @is_on_left.size == @rings.sizes.size and @is_on_left[0] == @polygon.is_counterclockwise
   claim every ring, is_left in @is_on_left {
     is_left == ((area_of(@polygon.points, @rings, ring) > 0) == (ring == 0))

@@ -2,15 +2,22 @@
 // proved to work, so this checks them, in linear time.
 
 import ./arc
+import ./outline
 import ./partition { Cut, Partition, runs_along }
 import ./polygon { Polygon }
 import ./solid { Solid }
 
 // What's checked of every answer.
 pub spec fn tiles(solid: Solid, limit: Int, answer: Partition) -> Bool {
-  (every piece in answer.pieces { piece.size <= limit and solid.polygon.has_all(piece) })
+  (every piece in answer.pieces { fits(solid.polygon, limit, piece) })
     and (every cut in answer.cuts { cut.is_between(answer.pieces) })
     and answer.cuts.size == answer.pieces.size + solid.rings.sizes.size - 2
+}
+
+pub spec fn fits(polygon: Polygon, limit: Int, piece: [Int]) -> Bool {
+  polygon.outline().is_convex_in_any_order(piece)
+    and piece.size <= limit
+    and every corner in piece { piece[0] <= corner }
 }
 
 // The pieces may start at any of their corners.
@@ -30,15 +37,15 @@ pub fn checked(solid: Solid, limit: Int, take pieces: List<List<Int>>) -> Partit
 pub fn bad_pieces() -> never { panic("the pieces don't tile the solid") }
 
 fn is_convex(polygon: Polygon, piece: [Int]) -> Bool {
-  claim if result { polygon.has_all(piece) }
+  claim if result { polygon.outline().is_convex_in_any_order(piece) }
 
   if piece.size < 3 or piece.any(corner => not (0 <= corner < polygon.points.size)) { return false }
 
   points = piece.map(corner => polygon.points[corner])
-  arc.is_convex_piece(
-    Polygon(points, polygon.is_counterclockwise),
-    List.filled_by(piece.size, i => i),
-  )
+  alone = Polygon(points, polygon.is_counterclockwise)
+  if not arc.is_convex_piece(alone, List.filled_by(piece.size, i => i)) { return false }
+  proof outline.is_convex_in_place(alone.outline(), polygon.outline(), piece)
+  true
 }
 
 // Pairs off the pieces' sides, which has to leave just the solid's own.

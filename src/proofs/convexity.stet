@@ -327,3 +327,30 @@ pub proof fn is_convex_elsewhere(here: Outline, there: Outline, ring: [Int]) {
 
   claim there.is_convex(ring)
 }
+
+// `alone` has just the ring's corners, numbered from 0.
+pub proof fn is_convex_in_place(alone: Outline, outline: Outline, ring: [Int]) {
+  spec whole = range_list(0, ring.size)
+
+  require alone.is_convex(whole), alone.has_no_repeat(whole)
+  require alone.is_counterclockwise == outline.is_counterclockwise
+  require every i, corner in ring {
+    0 <= corner < outline.points.size and alone.at(i) == outline.at(corner)
+  }
+
+  claim outline.is_convex_in_any_order(ring)
+
+  prove every k in 0..ring.size {
+    every j in 0..k {
+      every i in 0..j {
+        outline.bend(ring[i], ring[j], ring[k]) == alone.bend(whole[i], whole[j], whole[k])
+      }
+    }
+  }
+
+  peak = peak_of(alone, whole)
+  prove outline.bend(ring[0], ring[peak], ring[ring.size - 1]) > 0
+  prove every j in 0..ring.size {
+    every i in 0..j { alone.at(whole[i]) != alone.at(whole[j]) }
+  }
+}
