@@ -5,7 +5,7 @@ pub module
 
 must only panic explicitly
 
-import ./src/area { ring_area }
+import ./src/area { ring_area, solid_area }
 import ./src/geometry { are_distinct }
 import ./src/holes as with_holes
 import ./src/outline { Outline, has_area }
@@ -140,6 +140,12 @@ pub fn split_with_holes(
 
   // Two kinds of fault are always found.
   claim if ring_sizes.any(size => size < 3) or not are_distinct(all) { fails }
+
+  // The pieces' areas add up to exactly the outline's less the holes'. Each is positive.
+  claim if succeeds and not holes.is_empty() {
+    result.pieces.sum(piece => ring_area(all, piece)).abs() == solid_area(all, ring_sizes)
+      and every piece in result.pieces { shape.area_of(piece) > 0 }
+  }
 
   // Every piece is convex and within the limit, and starts at its lowest corner.
   claim if succeeds and not holes.is_empty() {

@@ -118,7 +118,7 @@ pub proof fn faces_an_apex(outline: Outline, ring: [Int], apex: Int) {
 spec fn peak_of(outline: Outline, ring: [Int]) -> Int {
   opaque
 
-  require outline.is_convex(ring)
+  require outline.is_convex(ring) or outline.is_convex_in_any_order(ring)
   claim 0 < result < ring.size - 1 and outline.bend(ring[0], ring[result], ring[ring.size - 1]) > 0
 
   ring.find_where(corner => outline.bend(ring[0], corner, ring[ring.size - 1]) > 0) else 0
@@ -236,7 +236,7 @@ pub proof fn takes_a_corner(outline: Outline, path: [Int], corner: Int, peak: In
 
 // The area of a convex ring has the sign of the way that the polygon runs.
 pub proof fn has_area(outline: Outline, ring: [Int]) {
-  require outline.is_convex(ring)
+  require outline.is_convex(ring) or outline.is_convex_in_any_order(ring)
   claim outline.area_of(ring) > 0
 
   holds_a_triangle(outline, ring, peak_of(outline, ring), ring.size - 1)
@@ -247,8 +247,8 @@ pub spec fn Outline.area_of(self, ring: [Int]) -> Int {
 }
 
 proof fn holds_a_triangle(outline: Outline, ring: [Int], peak: Int, last: Int) {
-  require rises(ring, outline.points.size), outline.never_turns_back(ring)
-  require 0 <= peak <= last < ring.size
+  require every corner in ring { 0 <= corner < outline.points.size }
+  require outline.never_turns_back(ring), 0 <= peak <= last < ring.size
   decreases last
   claim outline.area_of(ring[..last + 1]) >= outline.bend(ring[0], ring[peak], ring[last])
 
