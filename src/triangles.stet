@@ -60,6 +60,9 @@ fn extend_skyline(
   while skyline is [.., before, peak] {
     if geometry.turn(points[before], points[peak], points[corner]) != peak_turn { break }
 
+    // Corners that make a turn are all different.
+    prove before != peak and peak != corner and corner != before
+
     var corners = [before, peak, corner]
     corners.sort()
     triangles.push(Triangle { low: corners[0], middle: corners[1], high: corners[2] })
