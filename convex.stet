@@ -134,7 +134,7 @@ pub fn split_with_holes(
     fails NotSimple(same) and same == fault
   }
 
-  // A ring is only refused for a fault that it has.
+  // A ring is only refused as too small, touching or crossing if it is.
   claim if fails NotSimple(fault) { sweep.has_fault(all, ring_sizes, fault) }
   claim if fails BadHole(fault) { solid.names_real_holes(ring_sizes, fault) }
 
@@ -203,6 +203,4 @@ pub proof fn thorough_is_never_worse_with_holes(
       and split_with_holes(corners, holes, :thorough, max_corners) returns thoroughly {
     thoroughly.pieces.size <= quickly.pieces.size
   }
-
-  if holes.is_empty() { thorough_is_never_worse(corners, max_corners) }
 }

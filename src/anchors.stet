@@ -19,6 +19,7 @@ pub fn best_anchor(outline: Polygon, hole: [Point], limit: Int) -> Int {
   var window = Polygon(laps, outline.is_counterclockwise)
   var spans_to = List.filled(laps.size, List<Span>()), counts = List<(Int, Int)>()
   for low in reverse hole.size..laps.size - 1 {
+    // The table has only the outline's own spans, and just those that are in the window.
     invariant are_solved(window, limit, spans_to) and start_from(low, spans_to)
     invariant window.is_counterclockwise == outline.is_counterclockwise
     invariant window.points == laps[..min(low + outline.points.size + 1, laps.size)]

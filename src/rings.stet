@@ -35,7 +35,6 @@ pub fn Rings.new(sizes: [Int]) -> Rings {
 
   var starts: List<Int> = [0], later_rings = List<Int>()
   for ring, size in sizes {
-    invariant starts.size == ring + 1
     invariant every i, start in starts { start == sizes[..i].sum() and 0 <= start <= sizes.sum() }
     invariant later_rings.size == if ring == 0 { 0 } else { starts[ring] - sizes[0] }
     invariant every i, other in later_rings {

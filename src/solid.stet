@@ -44,7 +44,8 @@ pub type Solid {
     is_left == ((area_of(@polygon.points, @rings, ring) > 0) == (ring == 0))
   }
 
-// The rings have these sizes, the outline's first.
+// What's proved of a refusal, which says nothing of where a hole lies. The rings have these sizes,
+// the outline's first.
 pub spec fn names_real_holes(sizes: [Int], fault: BadHole) -> Bool {
   holes = sizes.size - 1
   match fault {

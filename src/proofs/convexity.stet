@@ -220,7 +220,6 @@ pub proof fn heads_home(outline: Outline, ring: [Int], corner: Int) {
   bend_between(outline, end, corner, start, end, ring[peak])
   prove every i in 0..ring.size { outline.at(ring[i]) != outline.at(corner) } by {
     prove outline.never_turns_back(ring)
-    cases i < peak
   }
 }
 
@@ -350,7 +349,4 @@ pub proof fn is_convex_in_place(alone: Outline, outline: Outline, ring: [Int]) {
 
   peak = peak_of(alone, whole)
   prove outline.bend(ring[0], ring[peak], ring[ring.size - 1]) > 0
-  prove every j in 0..ring.size {
-    every i in 0..j { alone.at(whole[i]) != alone.at(whole[j]) }
-  }
 }

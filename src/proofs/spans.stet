@@ -40,7 +40,6 @@ proof fn stay_solved(
   prove every high in 0..new_one.points.size {
     every span in spans_to[high] { span.is_solved(new_one, limit, high) }
   } by {
-    prove span.is_solved(old_one, limit, high)
     if high != span.low + 1 {
       outline.is_convex_elsewhere(old_one.outline(), new_one.outline(), span.chain)
     }
