@@ -3,18 +3,16 @@
 
 import ./geometry { Point, cross }
 
-// An area can overflow an i128, so it's added up as high * base + low.
-const base: i128 = 1 << 64
-
 // Whether the ring of the corners in start..end has a positive area.
 pub fn is_counterclockwise(points: [Point], start: Int, end: Int) -> Bool {
   require 0 <= start < end <= points.size
   claim result == (ring_area(points, range_list(start, end)) > 0)
 
-  var high: i128 = 0, low: i128 = 0
+  // The area can overflow an i128, so this counts the times that the total wraps, up or down.
+  var total: i128 = 0, wraps = 0
   for corner in start..end {
-    invariant -base < low < base and (start - corner) * base <= high <= (corner - start) * base
-    invariant high * base + low
+    invariant start - corner <= wraps <= corner - start
+    invariant wraps * (1 << 128) + total
       == if corner < end {
         swept(points, range_list(start, corner + 1))
       } else {
@@ -22,14 +20,14 @@ pub fn is_counterclockwise(points: [Point], start: Int, end: Int) -> Bool {
       }
 
     term = cross(points[corner], points[if corner + 1 == end { start } else { corner + 1 }])
-    low += term % base
-    carry = term / base + low / base
-    prove -base < carry < base and -(1 << 56) * base <= high <= (1 << 56) * base
-    high += carry
-    low %= base
+    if total.checked_add(term) is none {
+      wraps += if term > 0 { 1 } else { -1 }
+    }
+
+    total = total +% term
   }
 
-  high > 0 or (high == 0 and low > 0)
+  wraps > 0 or (wraps == 0 and total > 0)
 }
 
 // The area inside a ring of corners, given by their indexes.
