@@ -1,6 +1,6 @@
 # convex
 
-A Stet package that splits a simple polygon into convex pieces along its diagonals, as collision engines need. Corners can be any Ints, and the arithmetic is exact.
+A Stet package that splits a simple polygon, which may have holes, into convex pieces along its diagonals, as collision engines need. Corners can be any Ints, and the arithmetic is exact.
 
 Add it to your project with `stet add PATH_TO_THIS_FOLDER geometry/convex`, and then:
 
@@ -29,6 +29,24 @@ demo/main.stet compares the two modes on a larger shape.
 
 It fails with a `NotSimple` if the outline isn't a simple polygon: `:too_few_corners`, `:repeated_corner(a, b)`, `:corner_on_side(corner, side)` or `:crossing_sides(a, b)`. Side i runs from corner i to the next.
 
+## `split_with_holes(corners, holes, mode, max_corners)`
+```stet
+frame = [(0, 0), (9, 0), (9, 9), (0, 9)].map(((x, y)) => Point { x, y })
+window = [(3, 3), (6, 3), (6, 6), (3, 6)].map(((x, y)) => Point { x, y })
+partition = convex.split_with_holes(frame, [window], :thorough, max_corners: 8)
+
+Console.print("{partition.pieces}")  // [[0, 4, 7, 3], [2, 3, 7, 6], [0, 1, 5, 4], [1, 2, 6, 5]]
+```
+
+The pieces cover the *solid*, which is the polygon less its holes. With an empty list of holes, this gives just what `split` does.
+- **`holes`** are simple polygons, strictly inside the outline and apart from each other. Each ring (the outline or a hole) may run either way round. An island in a hole needs a call of its own.
+- **Corners are numbered as one list:** the outline's, and then each hole's, in the order given. Side i runs from corner i to the next corner of its own ring.
+- **`pieces`** each start at their lowest index, and run the way that the outline does.
+- **`cuts`** have their lower corner first. Their first piece is the one that runs along them from the higher corner to the lower. There is one cut fewer than there are pieces and holes together.
+- **`:thorough`** never gives more pieces than `:quick`. With one hole, it gives the fewest that cuts can. **With several, it may not give the fewest.** Some of its cuts, one for each hole, tie every hole to the outline, directly or through other holes, and no split that keeps those cuts has fewer pieces.
+
+It fails with a `NotSimple` if the outline has too few corners, or if a ring touches or crosses itself or another. It can also fail with a `BadHole`: `:too_few_corners(hole)`, `:not_inside_outline(hole)` or `:inside_another(inner, outer)`. Holes are numbered from 0.
+
 ## Speed
 No polygon is refused for its size, so use the quick mode for large ones. These times are for the slowest shape in bench/, on one core. The thorough mode is slowest on a nearly convex polygon under a tight limit.
 
@@ -42,8 +60,21 @@ No polygon is refused for its size, so use the quick mode for large ones. These 
 | thorough | 4 | 400 | 22 s |
 | thorough | 8 | 1,000 | over 3 minutes |
 
+With holes, these are the slowest times seen for the shapes in bench/holes.stet, and for its sprite at a larger size or with its holes huddled by one wall. One hole takes longer than five, since the thorough mode then tries every way to tie it.
+
+| Mode | Limit | Corners in all | Holes | Time |
+|-|-|-:|-:|-:|
+| quick | 3 | 360,004 | 90,000 | 0.7 s |
+| quick | 8 | 4,000,004 | 1,000,000 | 10 s |
+| thorough | none | 150 | 1 | 0.2 s |
+| thorough | 8 | 150 | 1 | 1.3 s |
+| thorough | 8 | 150 | 5 | 0.1 s |
+| thorough | 4 | 150 | 1 | 6 s |
+| thorough | 8 | 400 | 1 | 2 minutes |
+| thorough | 8 | 400 | 5 | 8 s |
+
 ## What's proved
-These are the claims in convex.stet. They hold in both modes, for any coordinates and any limit.
+These are the claims on `split` in convex.stet. They hold in both modes, for any coordinates and any limit. Holes have their own section, at the end.
 
 Of every answer:
 - Each piece lists corners of the polygon in rising order, and has no more than the limit.
@@ -56,7 +87,7 @@ Of every answer:
 Of every call:
 - An outline is only refused for a fault that it has, so a simple polygon is never refused.
 - An outline with fewer than 3 corners, or with two in the same place, never gets an answer.
-- The call ends, no index is out of range and no arithmetic overflows. Unless memory runs out, it can only panic at the two checks below. `stet add` counts those two, and some loops that may not end, which this proof rules out.
+- The call ends, no index is out of range and no arithmetic overflows. Unless memory runs out, it can only panic at the two checks below. `stet add` counts those two, a third that only holes can reach, and some loops that may not end, which this proof rules out.
 
 ## What's checked on every call
 Two steps aren't proved to work. A call that needs one checks it, and would panic if it had gone wrong.
@@ -80,3 +111,35 @@ Two steps aren't proved to work. A call that needs one checks it, and would pani
 | The fewest pieces | A count worked out by hand | A nearly convex polygon of 200 corners, a peanut of 1,002, and spiked bowls of 64 where the search has to keep 31 choices open |
 | Refusals | A test of every two sides | Every outline of up to 6 corners on the grid, random ones of up to 25, and combs of 401 that fill several blocks of the sweep line |
 | Refusals | A planted repeat, touch or crossing | A comb of a million corners |
+
+## With holes: what's proved, checked and tested
+**Proved,** by the claims on `split_with_holes`, in both modes and for any coordinates and limit:
+- An empty list of holes gives the same answer or refusal as `split`, so all the above holds of it.
+- The thorough mode returns no more pieces than the quick one.
+- A refusal for too few corners, a repeated corner, a corner on a side or crossing sides is true.
+- A shape never gets an answer if a ring has fewer than 3 corners, or two corners are in the same place.
+- The call ends, no index is out of range and no arithmetic overflows. Unless memory runs out, it can only panic if a search finds nothing, or at the check below.
+
+**Checked on every call.** The steps that choose the pieces aren't proved to work. So their answer is checked, and the call would panic if it were wrong. It's proved that in an answer that passes:
+- Each piece is convex and isn't flat, runs the way that the outline does, starts at its lowest index and is within the limit.
+- Each piece has a positive area, and their areas add up to exactly the outline's less the holes'.
+- There is one cut fewer than there are pieces and holes together. Each is a side of the two pieces that it names, in the order given above.
+
+The check also pairs off the pieces' sides, which has to leave just the rings' own. For a valid shape, it follows that the pieces cover the solid once and no part of a hole, and that each cut touches nothing else. The prover hasn't checked that step.
+
+**Only tested:**
+- The check passes and the searches succeed, so every valid shape gets an answer.
+- Every other shape is refused, and a hole that's said to be outside the outline or inside another really is.
+- The pieces cover the solid exactly once. Each cut stays inside it, is listed once, and is needed by a dent or the limit.
+- The thorough mode gives the fewest pieces with one hole, and the fewest for some ties with several.
+- The quick mode's time grows about as fast as the corners. slow/growth.stet checks that up to a million holes.
+
+| What | Compared with | On |
+|-|-|-|
+| Pieces and cuts | Plain geometry, and the check in tests/audit.stet | Random solids with up to 16 holes, many with corners that line up |
+| Pieces and cuts | tests/audit.stet alone | Two shapes with 90,000 holes, and sprites of 150 corners |
+| The fewest pieces, and the fewest for some ties | An exhaustive search (tests/solid_model.tests) | Random solids of up to 16 corners, with up to 3 holes |
+| The fewest pieces | The same solid, turned three ways | Random solids of about 40 corners, with one hole |
+| The fewest pieces | A count worked out by hand | Two sprites of 150 corners, with one hole |
+| Refusals | A test of every two sides, and of which ring is inside which | Every two triangles on a 3 by 3 grid, and random rings |
+| Refusals | A planted hole in a hole, and one outside | A level with 90,000 holes |
