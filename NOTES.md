@@ -15,7 +15,9 @@ The *solid* is my polygon less its holes, if it has any.
 7. Neither mode leaves a cut that neither a dent nor the limit needs, even one that reaches a hole.
 8. Every valid shape is split, however large its coordinates, and any other is refused with a reason that's true. A shape is valid if its outline and holes are simple polygons, and each hole is strictly inside the outline and apart from every other.
 9. An empty list of holes gives the same answer as none.
+10. If I ask to skip straight corners, a corner is skipped just if its own ring goes exactly straight on there. No piece or cut names one, and the rest keep my numbering. The shape is split as if they had been left out, so in rules 2 and 4 to 7 a corner is one that's kept.
 
 ## Other rules
 - If a shape has several faults, only one is reported.
 - The same input always gives the same answer. Which of several equally good answers that is, and the order of its pieces and cuts, isn't promised.
+- Skipping straight corners doesn't change which shapes are refused, or the reason, which may name a straight corner. A ring that doubles back or repeats a corner isn't going straight on, so it's still refused.
