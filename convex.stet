@@ -12,6 +12,7 @@ import ./src/outline { Outline, has_area }
 import ./src/partition
 import ./src/quick
 import ./src/solid { Solid }
+import ./src/straight { Kept }
 import ./src/sweep
 import ./src/thorough
 import ./src/tiling
@@ -22,7 +23,7 @@ pub type Cut = partition.Cut
 pub type NotSimple = sweep.NotSimple
 pub type BadHole = solid.BadHole
 
-// The most corners that a piece may have, counting straight ones.
+// The most corners that a piece may have, counting straight ones that aren't skipped.
 pub type CornerLimit = Int where it >= 3
 
 // The quick mode suits any size, and leaves no cut that could be removed. The thorough mode finds
@@ -32,8 +33,15 @@ pub type Mode = quick | thorough
 
 // Splits the polygon that has these corners. They may run either way round, and the first isn't
 // repeated at the end.
-pub fn split(corners: [Point], mode: Mode, max_corners: CornerLimit? = none) -> Partition
-    fails NotSimple {
+//
+// With `skip_straight`, it's split as if the corners where it goes exactly straight on had been
+// left out. The others keep their indexes.
+pub fn split(
+  corners: [Point],
+  mode: Mode,
+  max_corners: CornerLimit? = none,
+  skip_straight: Bool = false,
+) -> Partition fails NotSimple {
   spec whole = range_list(0, corners.size)
   spec shape = Outline { points: corners, is_counterclockwise: ring_area(corners, whole) > 0 }
 
@@ -41,7 +49,7 @@ pub fn split(corners: [Point], mode: Mode, max_corners: CornerLimit? = none) -> 
   claim if fails fault { sweep.has_fault(corners, [corners.size], fault) }
 
   // Two kinds of fault are always found.
-  claim if corners.size < 3 or not are_distinct(corners) { fails }
+  claim if corners.size < 3 or (not skip_straight and not are_distinct(corners)) { fails }
 
   // The pieces' areas add up to exactly the polygon's. Each is positive, so none cancels another.
   claim if succeeds {
@@ -68,29 +76,44 @@ pub fn split(corners: [Point], mode: Mode, max_corners: CornerLimit? = none) -> 
   }
 
   // No cut is listed twice, and none is left out.
-  claim if succeeds {
-    result.has_no_cut_twice() and result.has_no_loose_side(corners.size)
-  }
+  claim if succeeds { result.has_no_cut_twice() }
+  claim if succeeds and not skip_straight { result.has_no_loose_side(corners.size) }
 
   // A convex polygon within the limit comes back whole.
   claim if succeeds
+      and not skip_straight
       and shape.is_convex(whole)
       and not (max_corners is some(most) and most < corners.size) {
     result.pieces == [whole] and result.cuts.is_empty()
   }
 
-  // Every call ends. It can only panic if the triangulation is wrong, or the search finds nothing.
+  // Every call ends. It can only panic if the triangulation is wrong, the search finds nothing, or
+  // skipping corners makes a fault.
   claim terminates
-  claim never panics except [quick.bad_triangles, thorough.no_split_found]
+  claim never panics except [quick.bad_triangles, thorough.no_split_found, straight.made_a_fault]
+  claim if not skip_straight { straight.made_a_fault never called }
 
-  solid = Solid(corners)
-  limit: Int = max_corners else corners.size
+  if not skip_straight { return split_polygon(Solid(corners), mode, max_corners) }
+
+  // Only a refusal needs a sweep of all the corners, to name the ones at fault.
+  kept = Kept(corners, [corners.size])
+  solid = Solid(kept.points) catch _ {
+    _ = Solid(corners)
+    straight.made_a_fault()
+  }
+
+  kept.renumbered(split_polygon(solid, mode, max_corners))
+}
+
+fn split_polygon(solid: Solid, mode: Mode, max_corners: CornerLimit?) -> Partition {
+  size = solid.polygon.points.size
+  limit: Int = max_corners else size
   bases = match mode {
     :quick => quick.bases(solid, limit)
     :thorough => thorough.bases(solid, limit)
   }
 
-  answer = partition.cut_along(corners.size, bases)
+  answer = partition.cut_along(size, bases)
 
   spec polygon = solid.polygon
 
@@ -99,7 +122,6 @@ pub fn split(corners: [Point], mode: Mode, max_corners: CornerLimit? = none) -> 
     has_area(polygon.outline(), piece)
   }
 
-  prove polygon.outline() == shape
   answer
 }
 
@@ -111,7 +133,8 @@ pub proof fn thorough_is_never_worse(corners: [Point], max_corners: CornerLimit?
 }
 
 // Splits what's left of a polygon without its holes. Each ring may run either way round. Corners
-// are numbered as one list: the outline's, and then each hole's.
+// are numbered as one list: the outline's, and then each hole's. `skip_straight` applies to every
+// ring.
 //
 // With several holes, the thorough mode may not find the fewest pieces.
 pub fn split_with_holes(
@@ -119,6 +142,7 @@ pub fn split_with_holes(
   holes: [List<Point>],
   mode: Mode,
   max_corners: CornerLimit? = none,
+  skip_straight: Bool = false,
 ) -> Partition fails NotSimple | BadHole {
   spec all = corners + holes.flat_map(hole => hole)
   spec ring_sizes = [corners.size] + holes.map(hole => hole.size)
@@ -126,11 +150,11 @@ pub fn split_with_holes(
   spec shape = Outline { points: all, is_counterclockwise: ring_area(all, outer) > 0 }
 
   // Without holes, it's just `split`.
-  claim if holes.is_empty() and split(corners, mode, max_corners) returns answer {
+  claim if holes.is_empty() and split(corners, mode, max_corners, skip_straight) returns answer {
     succeeds and result == answer
   }
 
-  claim if holes.is_empty() and split(corners, mode, max_corners) fails fault {
+  claim if holes.is_empty() and split(corners, mode, max_corners, skip_straight) fails fault {
     fails NotSimple(same) and same == fault
   }
 
@@ -139,7 +163,9 @@ pub fn split_with_holes(
   claim if fails BadHole(fault) { solid.names_real_holes(ring_sizes, fault) }
 
   // Two kinds of fault are always found.
-  claim if ring_sizes.any(size => size < 3) or not are_distinct(all) { fails }
+  claim if ring_sizes.any(size => size < 3) or (not skip_straight and not are_distinct(all)) {
+    fails
+  }
 
   // The pieces' areas add up to exactly the outline's less the holes'. Each is positive.
   claim if succeeds and not holes.is_empty() {
@@ -166,13 +192,32 @@ pub fn split_with_holes(
 
   // Every call ends. It can only panic at one of the checks on its own work.
   claim terminates
-  claim never panics except [quick.bad_triangles, thorough.no_split_found, tiling.bad_pieces]
+  claim never panics except [
+    quick.bad_triangles,
+    thorough.no_split_found,
+    tiling.bad_pieces,
+    straight.made_a_fault,
+  ]
+  claim if not skip_straight { straight.made_a_fault never called }
 
-  if holes.is_empty() { return split(corners, mode, max_corners) }
+  if holes.is_empty() { return split(corners, mode, max_corners, skip_straight) }
 
   (points, sizes) = as_one_list(corners, holes)
-  solid = Solid.with_holes(points, sizes)
-  limit: Int = max_corners else points.size
+  if not skip_straight {
+    return split_solid(Solid.with_holes(points, sizes), mode, max_corners)
+  }
+
+  kept = Kept(points, sizes)
+  solid = Solid.with_holes(kept.points, kept.sizes) catch _ {
+    _ = Solid.with_holes(points, sizes)
+    straight.made_a_fault()
+  }
+
+  kept.renumbered(split_solid(solid, mode, max_corners))
+}
+
+fn split_solid(solid: Solid, mode: Mode, max_corners: CornerLimit?) -> Partition {
+  limit: Int = max_corners else solid.polygon.points.size
   match mode {
     :quick => with_holes.split_quickly(solid, limit)
     :thorough => with_holes.split_thoroughly(solid, limit)

@@ -46,3 +46,8 @@ pub fn Kept.renumbered(self, answer: Partition) -> Partition {
     cuts: answer.cuts.map(cut => Cut { ..cut, from: @indexes[cut.from], to: @indexes[cut.to] }),
   }
 }
+
+// The kept rings follow the same paths as the whole ones, but they aren't proved to be as valid.
+pub fn made_a_fault() -> never {
+  panic("a valid shape isn't valid without its straight corners")
+}
