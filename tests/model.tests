@@ -43,6 +43,12 @@ pub fn is_simple(points: [Point]) -> Bool {
   true
 }
 
+// Whether the side that leaves a corner has just the direction of the side that arrives.
+pub fn goes_straight_on(points: [Point], index: Int) -> Bool {
+  (a, b, c) = (corner(points, index + points.size - 1), points[index], corner(points, index + 1))
+  cross(a, b, c) == 0 and (b.x - a.x) * (c.x - b.x) + (b.y - a.y) * (c.y - b.y) > 0
+}
+
 // The sides of all the rings, by the numbers of their corners in one list.
 pub fn sides_of_rings(rings: [List<Point>]) -> List<(Int, Int)> {
   var sides = List<(Int, Int)>()

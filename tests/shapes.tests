@@ -119,6 +119,24 @@ pub fn with_straight_corners(edit rng: random.Rng, points: [Point]) -> List<Poin
   tail + corners
 }
 
+// Traces a row of tile columns, with a corner at every tile. It starts anywhere, and may run either
+// way round.
+pub fn tile_outline(edit rng: random.Rng, columns: Int) -> List<Point> {
+  var corners = List.filled_by(columns + 1, x => Point { x, y: 0 }), y = 0
+  for x in reverse 0..=columns {
+    height = if x == 0 { 1 } else if y > 0 and rng.below(2) == 0 { y } else { 1 + rng.below(4) }
+    while y != height {
+      y += (height - y).sign()
+      corners.push(Point { x, y })
+    }
+
+    if x > 0 { corners.push(Point { x: x - 1, y }) }
+  }
+
+  corners.rotate_left(rng.below(corners.size))
+  if rng.below(2) == 0 { corners.reversed() } else { corners }
+}
+
 // A bowl with shallow dents, in which most corners can see each other.
 pub fn dented_bowl(edit rng: random.Rng, size: Int) -> List<Point> {
   List.filled_by(size, x => {

@@ -1,7 +1,11 @@
 import convex {
   BadHole, CornerLimit, Cut, Mode, NotSimple, Partition, Point, split, split_with_holes,
 }
-import ./shapes { outline, square, window }
+import random
+import ./audit
+import ./model
+import ./shapes { outline, square, window, with_straight_corners }
+import ./solid_model
 
 fn ends_of_cuts(answer: Partition) -> List<(Int, Int)> {
   answer.cuts.map(cut => (cut.from, cut.to)).sorted()
@@ -87,4 +91,176 @@ test "a refusal is in the caller's numbering, and may name a straight corner" {
     mode,
     skip_straight: true,
   ) fails BadHole.too_few_corners(1)
+}
+
+// Drops the straight corners by hand. Returns the rings that are left, and their corners' indexes.
+fn dropped(rings: [List<Point>]) -> (List<List<Point>>, List<Int>) {
+  var plain = List<List<Point>>(), indexes = List<Int>(), start = 0
+  for ring in rings {
+    turns = List.filled_by(ring.size, i => i).filter(i => not model.goes_straight_on(ring, i))
+    plain.push(turns.map(i => ring[i]))
+    indexes.extend(turns.map(i => start + i))
+    start += ring.size
+  }
+
+  (plain, indexes)
+}
+
+// Expects just the split of the dropped rings, and all that both modes promise of it. Returns it as
+// those rings number it.
+fn sound_split(rings: [List<Point>], mode: Mode, limit: CornerLimit?) -> Partition {
+  answer = split_with_holes(rings[0], rings[1..], mode, limit, skip_straight: true)
+  points = rings.flatten()
+  expect answer.pieces.sum(piece => model.area(piece.map(i => points[i])).abs())
+    == model.area(rings[0]).abs() - rings[1..].sum(hole => model.area(hole).abs())
+
+  (plain, indexes) = dropped(rings)
+  by_hand = Partition {
+    pieces: answer.pieces.map(piece => piece.map(corner => position_in(indexes, corner))),
+    cuts: answer.cuts.map(cut => {
+      Cut { ..cut, from: position_in(indexes, cut.from), to: position_in(indexes, cut.to) }
+    }),
+  }
+
+  expect by_hand == split_with_holes(plain[0], plain[1..], mode, limit)
+  model.expect_solid_tiling(plain, by_hand.pieces)
+  expect audit.find_flaw(plain[0], limit else points.size, by_hand, holes: plain[1..]) is none
+  by_hand
+}
+
+fn position_in(kept: [Int], corner: Int) -> Int {
+  kept.find(corner) else panic("the answer names a skipped corner")
+}
+
+const limits: List<CornerLimit?> = [none, 3, 4, 5, 6, 8]
+
+fn expect_rules(corners: [Point]) {
+  plain = dropped([corners]).0[0]
+  for limit in limits {
+    fewest = sound_split([corners], :thorough, limit).pieces.size
+    expect fewest <= sound_split([corners], :quick, limit).pieces.size
+    expect fewest == model.fewest_pieces_by_table(plain, limit)
+  }
+}
+
+test "the rules hold for every polygon on a 3 by 3 grid, wherever it starts" {
+  set_time_limit(120s)
+  for corners in shapes.all_polygons(3, 3) {
+    for first in 0..corners.size { expect_rules(corners[first..] + corners[..first]) }
+  }
+}
+
+test "the rules hold for tile maps, and for random polygons with straight corners" {
+  var rng = random.new(21)
+  for _ in 0..100 {
+    expect_rules(shapes.tile_outline(edit rng, 1 + rng.below(12)))
+    plain = shapes.random_polygon(edit rng, 3 + rng.below(12), 7)
+    expect_rules(with_straight_corners(edit rng, plain))
+  }
+}
+
+fn solid_with_straight_corners(edit rng: random.Rng) -> List<List<Point>> {
+  holes = 1 + rng.below(3)
+  plain = if rng.below(2) == 0 {
+    shapes.room_with_pillars(edit rng, min(holes, 2))
+  } else {
+    shapes.random_solid(edit rng, holes, 12, 9)
+  }
+
+  plain.map(ring => with_straight_corners(edit rng, ring))
+}
+
+test "with holes, the thorough mode keeps its promise among the kept corners" {
+  set_time_limit(120s)
+  limit = each(limits)
+  var rng = random.new(22)
+  for _ in 0..40 {
+    rings = solid_with_straight_corners(edit rng)
+    plain = dropped(rings).0
+    most: Int = limit else Int.max_value()
+    answer = sound_split(rings, :thorough, limit)
+    expect answer.pieces.size <= sound_split(rings, :quick, limit).pieces.size
+    if rings.size == 2 {
+      expect answer.pieces.size == solid_model.Puzzle(plain, most).fewest_pieces()
+    } else {
+      expect solid_model.is_best_for_some_ties(plain, most, answer)
+    }
+  }
+}
+
+type Verdict = accepted | not_simple(NotSimple) | bad_hole(BadHole)
+
+fn verdict(rings: [List<Point>], skip_straight: Bool) -> Verdict {
+  _ = split_with_holes(rings[0], rings[1..], :quick, none, skip_straight) catch e {
+    return match e {
+      NotSimple(fault) => :not_simple(fault)
+      BadHole(fault) => :bad_hole(fault)
+    }
+  }
+
+  :accepted
+}
+
+test "skipping changes no verdict on any outline of up to 6 corners on a 3 by 3 grid" {
+  set_time_limit(120s)
+  size = each(0..=6)
+  for code in 0..9.pow(size) {
+    points = List.filled_by(size, i => Point { x: code / 9.pow(i) % 3, y: code / 9.pow(i) / 3 % 3 })
+    expect verdict([points], skip_straight: true) == verdict([points], skip_straight: false)
+  }
+}
+
+test "skipping changes no verdict on a solid, once a corner or a whole ring has moved" {
+  var rng = random.new(23), verdicts = List<Verdict>()
+  for _ in 0..100 {
+    rings = solid_with_straight_corners(edit rng)
+    for ring, corners in rings {
+      for corner in 0..corners.size {
+        step = shapes.random_point(edit rng, 25)
+        var nudged = copy rings, shifted = copy rings
+        shifted[ring] = corners.map(p => Point { x: p.x + step.x, y: p.y + step.y })
+        nudged[ring][corner] = shifted[ring][corner]
+        for moved in [nudged, shifted] {
+          verdicts.push(verdict(moved, skip_straight: true))
+          expect verdicts.last() == verdict(moved, skip_straight: false)
+        }
+      }
+    }
+  }
+
+  expect verdicts.has(:accepted)
+  expect verdicts.any(seen => seen is :not_simple(:repeated_corner(_, _)))
+  expect verdicts.any(seen => seen is :not_simple(:corner_on_side(_, _)))
+  expect verdicts.any(seen => seen is :not_simple(:crossing_sides(_, _)))
+  expect verdicts.any(seen => seen is :bad_hole(:not_inside_outline(_)))
+}
+
+test "skipping doesn't change which hole is said to be inside another" {
+  var rng = random.new(24)
+  for _ in 0..100 {
+    yard = square.map(p => Point { x: 10 * p.x - 45, y: 10 * p.y - 45 })
+    rings = [with_straight_corners(edit rng, yard)] + solid_with_straight_corners(edit rng)
+    expect verdict(rings, skip_straight: true) is :bad_hole(:inside_another(_, 0))
+    expect verdict(rings, skip_straight: true) == verdict(rings, skip_straight: false)
+  }
+}
+
+test "stretching a shape across all of Int's range doesn't change what's skipped" (
+  seed: u32,
+  mode: Mode,
+) {
+  var rng = random.new(seed)
+  rings = solid_with_straight_corners(edit rng)
+  scale = Int.max_value() / (rings.flatten().map(p => max(p.x.abs(), p.y.abs())).max() else 1)
+  stretched = rings.map(ring => ring.map(p => Point { x: p.x * scale, y: p.y * scale }))
+  expect split_with_holes(stretched[0], stretched[1..], mode, skip_straight: true)
+    == split_with_holes(rings[0], rings[1..], mode, skip_straight: true)
+}
+
+test "any input gets the same verdict, without a panic" (
+  corners: List<Point>,
+  holes: List<List<Point>>,
+) {
+  rings: List<List<Point>> = each([corners], [corners] + holes)
+  expect verdict(rings, skip_straight: true) == verdict(rings, skip_straight: false)
 }
