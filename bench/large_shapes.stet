@@ -33,6 +33,15 @@ fn corner_of(shape: Shape, index: Int, size: Int, edit rng: random.Rng) -> Point
   }
 }
 
+// A square with a corner at every unit, which runs counterclockwise from (low, low).
+pub fn tiled_square(low: Int, side: Int) -> List<Point> {
+  high = low + side
+  List.filled_by(side, i => Point { x: low + i, y: low })
+    + List.filled_by(side, i => Point { x: high, y: low + i })
+    + List.filled_by(side, i => Point { x: high - i, y: high })
+    + List.filled_by(side, i => Point { x: low, y: high - i })
+}
+
 fn polar(radius: F64, turns: F64) -> Point {
   x = (radius * (turns * tau).cos()).to_int() else panic("a radius fits in an Int")
   y = (radius * (turns * tau).sin()).to_int() else panic("a radius fits in an Int")

@@ -1,9 +1,10 @@
-// Checks that the quick mode's time grows about as fast as the polygon. It needs 3 GB of memory,
-// and has to be optimized: `stet build slow/growth.stet -o tmp/growth && tmp/growth`.
+// Checks that the time of the quick mode, and of skipping straight corners, grows about as fast as
+// the polygon. It needs 3 GB of memory, and has to be optimized:
+// `stet build slow/growth.stet -o tmp/growth && tmp/growth`.
 
 import convex { Point }
 import /bench/holed_shapes { grille, pillars }
-import /bench/large_shapes { Shape }
+import /bench/large_shapes { Shape, tiled_square }
 
 fn ms_per_million(shape: Shape, millions: Int) -> Int {
   corners = shape.corners(millions * 1_000_000)
@@ -16,6 +17,13 @@ fn ms_per_million_with_holes(rings: [List<Point>]) -> Int {
   started = Clock.monotonic()
   _ = convex.split_with_holes(rings[0], rings[1..], :quick)
   (Clock.monotonic() - started).ms() * 1_000_000 / rings.sum(ring => ring.size)
+}
+
+fn micros_per_million_skipped(millions: Int) -> Int {
+  corners = tiled_square(0, millions * 250_000)
+  started = Clock.monotonic()
+  _ = convex.split(corners, :thorough, max_corners: 8, skip_straight: true)
+  (Clock.monotonic() - started).micros() / millions
 }
 
 fn main() -> u8 {
@@ -40,6 +48,10 @@ fn main() -> u8 {
     )
     if large > 4 * small { keeps_up = false }
   }
+
+  (alone, among) = (micros_per_million_skipped(1), micros_per_million_skipped(64))
+  Console.print("skipping: a million corners take {alone} us alone, and {among} us among 64")
+  if among > 4 * alone { keeps_up = false }
 
   if keeps_up { 0 } else { 1 }
 }
