@@ -12,7 +12,7 @@ import ./src/outline { Outline, has_area }
 import ./src/partition
 import ./src/quick
 import ./src/solid { Solid }
-import ./src/straight { Kept }
+import ./src/straight { Kept, kept_corners }
 import ./src/sweep
 import ./src/thorough
 import ./src/tiling
@@ -69,6 +69,9 @@ pub fn split(
     every piece in result.pieces { piece.size <= most }
   }
 
+  // No piece or cut names a skipped corner.
+  claim if succeeds and skip_straight { result.names_only(kept_corners(corners, [corners.size])) }
+
   // There is one cut fewer than there are pieces, and each is a side of the two that it names.
   claim if succeeds { result.cuts.size == result.pieces.size - 1 }
   claim if succeeds {
@@ -102,10 +105,23 @@ pub fn split(
     straight.made_a_fault()
   }
 
-  kept.renumbered(split_polygon(solid, mode, max_corners))
+  plain = split_polygon(solid, mode, max_corners)
+  answer = kept.renumbered(plain)
+  prove solid.polygon.outline() == Outline { ..shape, points: kept.points }
+  proof straight.carries_over(kept, shape, plain, answer)
+  answer
 }
 
 fn split_polygon(solid: Solid, mode: Mode, max_corners: CornerLimit?) -> Partition {
+  spec points = solid.polygon.points
+  spec shape = solid.polygon.outline()
+  spec whole = range_list(0, points.size)
+
+  proved require solid.rings.sizes.size == 1
+  claim result.is_within(points.size)
+  claim result.pieces.sum(piece => ring_area(points, piece)) == ring_area(points, whole)
+  claim every piece in result.pieces { shape.is_convex(piece) and shape.area_of(piece) > 0 }
+
   size = solid.polygon.points.size
   limit: Int = max_corners else size
   bases = match mode {
@@ -115,12 +131,8 @@ fn split_polygon(solid: Solid, mode: Mode, max_corners: CornerLimit?) -> Partiti
 
   answer = partition.cut_along(size, bases)
 
-  spec polygon = solid.polygon
-
-  // The pieces all run the way that `polygon` says, so the area that they add up to does too.
-  prove every piece in answer.pieces { polygon.outline().area_of(piece) > 0 } by {
-    has_area(polygon.outline(), piece)
-  }
+  // The pieces all run the way that `shape` says, so the area that they add up to does too.
+  prove every piece in answer.pieces { shape.area_of(piece) > 0 } by { has_area(shape, piece) }
 
   answer
 }
@@ -184,6 +196,9 @@ pub fn split_with_holes(
     every piece in result.pieces { piece.size <= most }
   }
 
+  // No piece or cut names a skipped corner.
+  claim if succeeds and skip_straight { result.names_only(kept_corners(all, ring_sizes)) }
+
   // Each hole takes one more cut, and each cut is a side of the two pieces that it names.
   claim if succeeds { result.cuts.size == result.pieces.size + holes.size - 1 }
   claim if succeeds {
@@ -213,10 +228,17 @@ pub fn split_with_holes(
     straight.made_a_fault()
   }
 
-  kept.renumbered(split_solid(solid, mode, max_corners))
+  plain = split_solid(solid, mode, max_corners)
+  answer = kept.renumbered(plain)
+  prove solid.polygon.outline() == Outline { ..shape, points: kept.points }
+  proof straight.carries_over(kept, shape, plain, answer)
+  answer
 }
 
 fn split_solid(solid: Solid, mode: Mode, max_corners: CornerLimit?) -> Partition {
+  claim result.is_within(solid.polygon.points.size)
+  claim tiling.tiles(solid, max_corners else solid.polygon.points.size, result)
+
   limit: Int = max_corners else solid.polygon.points.size
   match mode {
     :quick => with_holes.split_quickly(solid, limit)

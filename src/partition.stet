@@ -57,6 +57,21 @@ spec fn has_step(piece: [Int], from: Int, to: Int) -> Bool {
   any i in 1..piece.size { piece[i - 1] == from and piece[i] == to }
 }
 
+pub spec fn Partition.is_within(self, size: Int) -> Bool {
+  (every piece in @pieces {
+    every corner in piece { 0 <= corner < size }
+  }) and every cut in @cuts { 0 <= cut.from < size and 0 <= cut.to < size }
+}
+
+// No piece lists any other corner, and no cut ends at one.
+pub spec fn Partition.names_only(self, corners: [Int]) -> Bool {
+  opaque
+
+  (every piece in @pieces {
+    every corner in piece { corners.has(corner) }
+  }) and every cut in @cuts { corners.has(cut.from) and corners.has(cut.to) }
+}
+
 pub spec fn Partition.has_no_cut_twice(self) -> Bool {
   every j in 0..@cuts.size {
     every i in 0..j { @cuts[i].from != @cuts[j].from or @cuts[i].to != @cuts[j].to }

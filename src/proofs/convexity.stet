@@ -350,3 +350,28 @@ pub proof fn is_convex_in_place(alone: Outline, outline: Outline, ring: [Int]) {
   peak = peak_of(alone, whole)
   prove outline.bend(ring[0], ring[peak], ring[ring.size - 1]) > 0
 }
+
+// The two rings have their corners in the same places, under other numbers.
+pub proof fn is_convex_renumbered(here: Outline, ring: [Int], there: Outline, other: [Int]) {
+  require here.is_counterclockwise == there.is_counterclockwise, ring.size == other.size
+  require every i, corner in other {
+    0 <= corner < there.points.size and there.at(corner) == here.at(ring[i])
+  }
+
+  claim if here.is_convex(ring) and rises(other, there.points.size) { there.is_convex(other) }
+  claim if here.is_convex_in_any_order(ring) { there.is_convex_in_any_order(other) }
+
+  prove every k in 0..ring.size {
+    every j in 0..k {
+      every i in 0..j {
+        there.bend(other[i], other[j], other[k]) == here.bend(ring[i], ring[j], ring[k])
+      }
+    }
+  }
+
+  if here.is_convex(ring) or here.is_convex_in_any_order(ring) {
+    peak = peak_of(here, ring)
+    prove there.bend(other[0], other[peak], other[ring.size - 1]) > 0
+    prove there.never_turns_back(other)
+  }
+}
