@@ -370,8 +370,6 @@ pub proof fn is_convex_renumbered(here: Outline, ring: [Int], there: Outline, ot
   }
 
   if here.is_convex(ring) or here.is_convex_in_any_order(ring) {
-    peak = peak_of(here, ring)
-    prove there.bend(other[0], other[peak], other[ring.size - 1]) > 0
     prove there.never_turns_back(other)
   }
 }

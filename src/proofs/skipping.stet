@@ -77,13 +77,8 @@ proof fn turns_keep_the_area(points: [Point], start: Int, end: Int) {
     shortcuts_to(points, start, end, last)
     turns = turns_before(points, start, end, last)
     if goes_straight_on(points, start, end, last) {
-      prove turns_before(points, start, end, end) == turns
       if turns.last() is some(latest) {
         behind = points[last - 1]
-        prove behind != points[last] and points[last] != points[start]
-        prove triangle_area(behind, points[last], points[start]) == 0
-        line_has_its_ends(behind, points[last])
-        line_has_its_ends(points[last], points[start])
         are_in_line(behind, points[last], points[last], points[start], points[latest])
         are_in_line(points[last], points[start], points[latest], points[last], points[turns[0]])
         wedges_of_triangle(points, latest, last, turns[0])
@@ -101,11 +96,7 @@ proof fn has_the_same_area(kept: Kept, points: [Point], ring: [Int]) {
   claim swept(points, as_given(kept.indexes, ring)) == swept(kept.points, ring)
   claim ring_area(points, as_given(kept.indexes, ring)) == ring_area(kept.points, ring)
 
-  if ring.size > 0 {
-    has_the_same_area(kept, points, ring[..ring.size - 1])
-    prove as_given(kept.indexes, ring)[..ring.size - 1]
-      == as_given(kept.indexes, ring[..ring.size - 1])
-  }
+  if ring.size > 0 { has_the_same_area(kept, points, ring[..ring.size - 1]) }
 }
 
 proof fn starts_with_first_rings(points: [Point], sizes: [Int], count: Int) {
@@ -155,7 +146,6 @@ proof fn is_the_same_piece(kept: Kept, shape: Outline, piece: [Int]) {
   claim if alone.is_convex_in_any_order(piece) { shape.is_convex_in_any_order(given) }
 
   has_the_same_area(kept, shape.points, piece)
-  prove every i, corner in piece { shape.at(given[i]) == alone.at(corner) }
   outline.is_convex_renumbered(alone, piece, shape, given)
 }
 
