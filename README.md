@@ -20,16 +20,16 @@ fn main() {
 
 demo/main.stet compares the two modes on a larger shape.
 
-## `split(corners, mode, max_corners)`
+## `split(corners, mode, max_corners, skip_straight)`
 - **`corners`** may run either way round. Don't repeat the first at the end.
 - **`:quick`** cuts the polygon into triangles, and then removes cuts until each one that's left is needed by a dent or by the limit. **`:thorough`** finds the fewest pieces that diagonals can give. Neither tries to avoid thin pieces.
-- **`max_corners`** is optional, and at least 3. For a number from outside, `CornerLimit.of(n) else fail …` checks that. A straight corner (180°) isn't a dent, but it stays in its piece and counts toward the limit.
+- **`max_corners`** is optional, and at least 3. For a number from outside, `CornerLimit.of(n) else fail …` checks that. A straight corner (180°) isn't a dent, but it stays in its piece and counts toward the limit, unless you [skip it](#skipping-straight-corners).
 - **`pieces`** are lists of indexes into `corners`. Each is in rising order, so it runs the same way round as the polygon.
 - **`cuts`** each name the corners at their ends, and the two pieces that they join.
 
 It fails with a `NotSimple` if the outline isn't a simple polygon: `:too_few_corners`, `:repeated_corner(a, b)`, `:corner_on_side(corner, side)` or `:crossing_sides(a, b)`. Side i runs from corner i to the next.
 
-## `split_with_holes(corners, holes, mode, max_corners)`
+## `split_with_holes(corners, holes, mode, max_corners, skip_straight)`
 ```stet
 frame = [(0, 0), (9, 0), (9, 9), (0, 9)].map(((x, y)) => Point { x, y })
 window = [(3, 3), (6, 3), (6, 6), (3, 6)].map(((x, y)) => Point { x, y })
@@ -46,6 +46,24 @@ The pieces cover the *solid*, which is the polygon less its holes. With an empty
 - **`:thorough`** never gives more pieces than `:quick`. With one hole, it gives the fewest that cuts can. **With several, it may not give the fewest.** Some of its cuts, one for each hole, tie every hole to the outline, directly or through other holes, and no split that keeps those cuts has fewer pieces.
 
 It fails with a `NotSimple` if the outline has too few corners, or if a ring touches or crosses itself or another. It can also fail with a `BadHole`: `:too_few_corners(hole)`, `:not_inside_outline(hole)` or `:inside_another(inner, outer)`. Holes are numbered from 0.
+
+## Skipping straight corners
+An outline that's traced from a tile map has a corner at every tile, and those use up the limit. Both calls take `skip_straight: true`, in either mode and under any limit. It's off by default.
+
+```stet
+tiles = [(0, 0), (1, 0), (2, 0), (2, 1), (1, 1), (1, 2), (0, 2), (0, 1)]
+ell = tiles.map(((x, y)) => Point { x, y })
+partition = convex.split(ell, :thorough, max_corners: 4, skip_straight: true)
+
+Console.print("{partition.pieces}")  // [[0, 2, 3, 4], [0, 4, 5, 6]], without corners 1 and 7
+```
+
+- **A corner is skipped** if its own ring goes exactly straight on there. One that turns at all is kept.
+- **The shape is split as if those had been left out.** No piece lists one, no cut ends at one, and none counts toward the limit. The thorough mode's promises about the fewest are then about cuts between the kept corners.
+- **Pieces and cuts keep your numbering,** and are given in the same way as without the option.
+- **A kept corner can be straight within a piece,** where a cut carries on in line with a side. That piece lists it, and it counts toward the limit.
+- **Refusals don't change,** so one may name a straight corner.
+- **Skipping takes time in proportion to the corners,** about 10 ms for a million. After that, only the kept corners count toward the times below. A refusal takes about as long as it does without the option.
 
 ## Speed
 No polygon is refused for its size, so use the quick mode for large ones. These times are for the slowest shape in bench/, on one core. The thorough mode is slowest on a nearly convex polygon under a tight limit.
@@ -74,7 +92,7 @@ With holes, these are the slowest times seen for the shapes in bench/holes.stet,
 | thorough | 8 | 400 | 5 | 8 s |
 
 ## What's proved
-These are the claims on `split` in convex.stet. They hold in both modes, for any coordinates and any limit. Holes have their own section, at the end.
+These are the claims on `split` in convex.stet. They hold in both modes, for any coordinates and any limit. This section and the next two are about calls without `skip_straight`. Holes and skipping have their own sections, at the end.
 
 Of every answer:
 - Each piece lists corners of the polygon in rising order, and has no more than the limit.
@@ -87,7 +105,7 @@ Of every answer:
 Of every call:
 - An outline is only refused for a fault that it has, so a simple polygon is never refused.
 - An outline with fewer than 3 corners, or with two in the same place, never gets an answer.
-- The call ends, no index is out of range and no arithmetic overflows. Unless memory runs out, it can only panic at the two checks below. `stet add` counts those two, a third that only holes can reach, and some loops that may not end, which this proof rules out.
+- The call ends, no index is out of range and no arithmetic overflows. Unless memory runs out, it can only panic at the two checks below. `stet add` counts those two, a third that only holes can reach, a fourth that only skipping can, and some loops that may not end, which this proof rules out.
 
 ## What's checked on every call
 Two steps aren't proved to work. A call that needs one checks it, and would panic if it had gone wrong.
@@ -113,7 +131,7 @@ Two steps aren't proved to work. A call that needs one checks it, and would pani
 | Refusals | A planted repeat, touch or crossing | A comb of a million corners |
 
 ## With holes: what's proved, checked and tested
-**Proved,** by the claims on `split_with_holes`, in both modes and for any coordinates and limit:
+**Proved,** by the claims on `split_with_holes`, in both modes and for any coordinates and limit, without `skip_straight`:
 - An empty list of holes gives the same answer or refusal as `split`, so all the above holds of it.
 - The thorough mode returns no more pieces than the quick one.
 - A refusal for too few corners, a repeated corner, a corner on a side or crossing sides is true.
@@ -143,3 +161,29 @@ The check also pairs off the pieces' sides, which has to leave just the rings' o
 | The fewest pieces | A count worked out by hand | Two sprites of 150 corners, with one hole |
 | Refusals | A test of every two sides, and of which ring is inside which | Every two triangles on a 3 by 3 grid, and random rings |
 | Refusals | A planted hole in a hole, and one outside | A level with 90,000 holes |
+
+## With `skip_straight`: what's proved, checked and tested
+**Proved,** in both modes, with or without holes, and for any coordinates and limit:
+- No piece or cut names a skipped corner.
+- Each piece has a positive area, and their areas add up to exactly the outline's less the holes', as you gave them.
+- Each piece is convex and isn't flat, runs the way that the outline does, starts at its lowest index and is within the limit.
+- There is one cut fewer than there are pieces and holes together, and each is a side of the two pieces that it names.
+- If the shape gets an answer both with the option and with its straight corners left out by hand, the two have the same pieces and cuts, apart from the numbering. So no other corner is skipped.
+- The thorough mode returns no more pieces than the quick one.
+- A shape that's refused is refused without the option too, for the same reason. One with a ring of fewer than 3 corners never gets an answer.
+- The call ends, no index is out of range and no arithmetic overflows. Unless memory runs out, it can only panic at the checks above, or at the one below.
+
+**Checked on every call.** The kept corners go through the same checks as any shape. So with holes, what's said here of pieces and cuts holds because the answer is checked, and it's the skipping and renumbering that are proved. If the kept corners are refused, the whole shape is searched for the fault, and the call would panic if it had none.
+
+**Only tested:**
+- That check passes, so every valid shape gets an answer.
+- Every shape that's refused without the option is refused with it. That includes one with two corners in the same place, whose refusal is proved without the option.
+- All that's only tested without the option, such as that pieces don't overlap, no cut is needless and the thorough mode gives the fewest.
+- The time grows in proportion to the corners. slow/growth.stet checks that up to 64 million.
+
+| What | Compared with | On |
+|-|-|-|
+| Pieces and cuts | The split with corners dropped by hand, plain geometry and tests/audit.stet | Every polygon on a 3 by 3 grid from each of its corners, tile maps, and random polygons and solids with straight corners |
+| The fewest pieces | The plainer dynamic program, or with holes the exhaustive search | The same |
+| Pieces and cuts | Answers worked out by hand | A square of a million corners, alone and with a hole of 600,000 |
+| Refusals | The same call without the option | Every outline of up to 6 corners on the grid, and random solids with a corner or a ring moved |
