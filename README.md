@@ -105,7 +105,9 @@ Of every answer:
 Of every call:
 - An outline is only refused for a fault that it has, so a simple polygon is never refused.
 - An outline with fewer than 3 corners, or with two in the same place, never gets an answer.
-- The call ends, no index is out of range and no arithmetic overflows. Unless memory runs out, it can only panic at the two checks below. `stet add` counts those two, a third that only holes can reach, a fourth that only skipping can, and some loops that may not end, which this proof rules out.
+- The call ends, no index is out of range and no arithmetic overflows. Unless memory runs out, it can only panic at the two checks below.
+
+`stet add` warns of four panics, and of loops that may not end. Those loops are proved to end. The panics are the two checks below, one for holes and one for skipping.
 
 ## What's checked on every call
 Two steps aren't proved to work. A call that needs one checks it, and would panic if it had gone wrong.
@@ -136,7 +138,7 @@ Two steps aren't proved to work. A call that needs one checks it, and would pani
 - The thorough mode returns no more pieces than the quick one.
 - A refusal for too few corners, a repeated corner, a corner on a side or crossing sides is true.
 - A shape never gets an answer if a ring has fewer than 3 corners, or two corners are in the same place.
-- The call ends, no index is out of range and no arithmetic overflows. Unless memory runs out, it can only panic if a search finds nothing, or at the check below.
+- The call ends, no index is out of range and no arithmetic overflows. Unless memory runs out, it can only panic at a check on its own work: the one below, or one that an earlier step found what it needed.
 
 **Checked on every call.** The steps that choose the pieces aren't proved to work. So their answer is checked, and the call would panic if it were wrong. It's proved that in an answer that passes:
 - Each piece is convex and isn't flat, runs the way that the outline does, starts at its lowest index and is within the limit.
@@ -146,10 +148,10 @@ Two steps aren't proved to work. A call that needs one checks it, and would pani
 The check also pairs off the pieces' sides, which has to leave just the rings' own. For a valid shape, it follows that the pieces cover the solid once and no part of a hole, and that each cut touches nothing else. The prover hasn't checked that step.
 
 **Only tested:**
-- The check passes and the searches succeed, so every valid shape gets an answer.
+- Those checks pass, so every valid shape gets an answer.
 - Every other shape is refused, and a hole that's said to be outside the outline or inside another really is.
 - The pieces cover the solid exactly once. Each cut stays inside it, is listed once, and is needed by a dent or the limit.
-- The thorough mode gives the fewest pieces with one hole, and the fewest for some ties with several.
+- With one hole, the thorough mode gives the fewest pieces. With several, it picks cuts that tie the holes to the outline, and gives the fewest that keep those cuts.
 - The quick mode's time grows about as fast as the corners. slow/growth.stet checks that up to a million holes.
 
 | What | Compared with | On |
@@ -168,12 +170,13 @@ The check also pairs off the pieces' sides, which has to leave just the rings' o
 - Each piece has a positive area, and their areas add up to exactly the outline's less the holes', as you gave them.
 - Each piece is convex and isn't flat, runs the way that the outline does, starts at its lowest index and is within the limit.
 - There is one cut fewer than there are pieces and holes together, and each is a side of the two pieces that it names.
-- If the shape gets an answer both with the option and with its straight corners left out by hand, the two have the same pieces and cuts, apart from the numbering. So no other corner is skipped.
+- Only straight corners are skipped. If you leave them out by hand instead, and both calls give an answer, you get the same pieces and cuts, apart from the numbering.
 - The thorough mode returns no more pieces than the quick one.
-- A shape that's refused is refused without the option too, for the same reason. One with a ring of fewer than 3 corners never gets an answer.
+- The option adds no refusal. A shape that's refused with it is also refused without it, for the same reason.
+- A shape never gets an answer if a ring has fewer than 3 corners.
 - The call ends, no index is out of range and no arithmetic overflows. Unless memory runs out, it can only panic at the checks above, or at the one below.
 
-**Checked on every call.** The kept corners go through the same checks as any shape. So with holes, what's said here of pieces and cuts holds because the answer is checked, and it's the skipping and renumbering that are proved. If the kept corners are refused, the whole shape is searched for the fault, and the call would panic if it had none.
+**Checked on every call.** The kept corners go through the same checks as any shape. So with holes, the rules above on pieces and cuts still rest on the check of the answer. What's proved is that skipping and renumbering don't spoil them. There is also one more check: if the kept corners aren't a valid shape, the whole shape must have a fault too, or the call would panic.
 
 **Only tested:**
 - That check passes, so every valid shape gets an answer.
