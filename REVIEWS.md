@@ -16,3 +16,22 @@ Neither is a bug, since README.md warns of both and the ticket for holes allows 
    - The worst was the outline (12,0) (24,12) (12,12) (0,0) with the holes (5,2) (12,7) (10,7) (8,7) and (17,7) (13,5) (14,6) (15,7) (17,8), under no limit. Both modes give 11 pieces, where 8 is the fewest. With x and y swapped, both give 8.
    - A looser limit can give more pieces. The outline (3,0) (12,3) (8,12) (0,10) with the holes (8,9) (9,4) (10,7) and (6,3) (7,2) (3,2) gives 9 pieces under a limit of 4, but 10 with no limit.
 2. **With one hole, thorough can take minutes at a few hundred corners,** a size that the comment on `Mode` says it suits. A round outline of 300 corners, with a round hole of 100 and a tenth of the radius, took 42 s under a limit of 8. Under a limit of 4 it took over 6 minutes, which is longer than any time that README.md gives for holes. Should callers be told to keep such shapes to about 150 corners?
+
+## 2027-01-07, at 13b3095: no bug found
+This review looked where the one above didn't. I used a separate caller, with geometry and a plain dynamic program of my own.
+
+- **The fewest pieces, on larger shapes:** 63,000 shapes of up to 99 corners and 15 holes, under limits up to 25 and none, with and without `skip_straight`. Some had holes in the bay of another. Every piece and cut was right in both modes. With no hole or one, thorough gave the fewest, and with several, the fewest that keep its ties.
+- **Other builds:** 4,500 calls gave identical answers from a plain, development, release, JavaScript and Wasm build. Two thirds were sheared into slivers with coordinates near Int's limits, and half of those had a corner moved. Limits went up to the largest Int. Every answer was right, and just the invalid shapes were refused.
+- **Refusals among many holes:** 3,000 levels of 100 to 400 slots, most with one planted touch, crossing, repeat, hole in a hole or hole outside. Just those were refused, each for a true reason.
+- **Quick mode's time:** nine shapes of a million corners, each also mirrored, took 2.5 s at most. They included a Hilbert curve, spokes, nested chevrons and 349,525 holes in a row.
+- **Thorough mode's time:** 20 shapes of about 200 corners, under nine limits from 4 to 150 and none, took 8.4 s at most. No loose limit was unusually slow.
+
+### For the owner to decide
+These add to the two questions above. Neither is a bug, since README.md warns of both.
+
+1. **With many holes, thorough can give twice the pieces that are needed,** and not just one more.
+   - Take the outline (0,0) (30,0) (30,30) (0,30), with 100 square holes of side 1, whose lower left corners are (3i+1, 3j+1) for i and j from 0 to 9. With no limit, thorough gives 103 pieces. Slant the level by moving each (x,y) to (x+y,y), and it gives 215, though the same 103 pieces still fit. Quick gives 219. With 16 holes in a square of side 12, thorough goes from 19 to 35.
+   - Under a limit of 8, the upright level gives 178 pieces, but 147 with x and y swapped, which is the same shape numbered differently. In each of these, thorough kept its promise about ties.
+   - Irregular rooms lose less. I tried 1,000 random tile rooms with four or more holes, under a limit of 8 and with skipping. In 64%, a turned or mirrored copy gave fewer pieces. That saved 6% of the pieces in all, and at most 5 of 19.
+   - Is that close enough for a level with pillars? If so, should README.md say how far off it can be?
+2. **With one hole, thorough can take minutes even with no limit.** A square frame of side 160 with a centered window of side 80, and a corner at every unit (960 in all), took 125 s to give 4 pieces. Quick gave 4 in under a millisecond, and so did thorough with `skip_straight`. README.md's only time for 1,000 corners and no limit is 5 s, without holes. Should it give one with a hole?
