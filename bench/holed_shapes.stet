@@ -3,6 +3,7 @@
 import convex { Point }
 import math { tau }
 import random
+import ./large_shapes { tiled_square }
 
 // A square of side `3 * rows`, with rows and columns of unit squares cut from it.
 pub fn pillars(rows: Int) -> List<List<Point>> {
@@ -21,6 +22,35 @@ fn box(x: Int, y: Int, width: Int, height: Int) -> List<Point> {
     x: x + dx,
     y: y + dy,
   })
+}
+
+// A square frame of 960 corners, with one at every unit.
+pub fn tiled_frame() -> List<List<Point>> { [tiled_square(0, 160), tiled_square(40, 80)] }
+
+// An L-shaped room and a square pillar at (x, y), with a corner at every unit. That's 900 in all.
+pub fn tiled_room(x: Int, y: Int) -> List<List<Point>> {
+  walls = [(0, 0), (200, 0), (200, 125), (125, 125), (125, 200), (0, 200)]
+  [tiled(walls.map(wall => Point { x: wall.0, y: wall.1 })), tiled(box(x, y, 25, 25))]
+}
+
+// The ring's sides have to be level or upright.
+fn tiled(ring: [Point]) -> List<Point> {
+  var corners = List<Point>()
+  for i, from in ring {
+    to = ring[(i + 1) % ring.size]
+    (dx, dy) = (to.x - from.x, to.y - from.y)
+    for step in 0..dx.abs() + dy.abs() {
+      corners.push(Point { x: from.x + step * dx.sign(), y: from.y + step * dy.sign() })
+    }
+  }
+
+  corners
+}
+
+// A round outline of 1,200 corners, with a square hole for an axle.
+pub fn wheel() -> List<List<Point>> {
+  rim = List.filled_by(1200, i => polar(0.0, 1e6, F64(i) / 1200.0))
+  [rim, box(-100_000, -100_000, 200_000, 200_000)]
 }
 
 pub type HoleShape = round | crescent
@@ -47,7 +77,7 @@ fn small_hole(x: F64, size: Int, shape: HoleShape) -> List<Point> {
 }
 
 fn polar(middle: F64, radius: F64, turns: F64) -> Point {
-  x = (middle + radius * (turns * tau).cos()).to_int() else panic("a radius fits in an Int")
-  y = (radius * (turns * tau).sin()).to_int() else panic("a radius fits in an Int")
+  x = (middle + radius * (turns * tau).cos()).round().to_int() else panic("a radius fits in an Int")
+  y = (radius * (turns * tau).sin()).round().to_int() else panic("a radius fits in an Int")
   Point { x, y }
 }

@@ -1,0 +1,48 @@
+// Checks that the thorough mode is fast on large solids with one hole and few dents, if the limit
+// doesn't matter.
+
+import convex { CornerLimit, Partition, Point }
+import tasks
+import /bench/holed_shapes { tiled_frame, tiled_room, wheel }
+import /tests/audit
+
+// This leaves room for a slow machine.
+const time_allowed = 10s
+
+fn timely_split(name: Str, rings: [List<Point>], limit: CornerLimit? = none) -> Partition {
+  (corners, holes) = (rings[0], rings[1..])
+  answer = tasks.isolated(limits: tasks.Limits { cpu: :total(time_allowed) }, () => {
+    convex.split_with_holes(corners, holes, :thorough, limit)
+  }) catch tasks.StopReport(report) {
+    panic("{name} was stopped: {report}")
+  }
+
+  flaw = audit.find_flaw(corners, limit else Int.max_value(), answer, holes) else return answer
+  panic("{name}: {flaw.name}")
+}
+
+fn expect_pieces(expected: Int, name: Str, rings: [List<Point>], limit: CornerLimit? = none) {
+  answer = timely_split(name, rings, limit)
+  if (answer.pieces.size, answer.cuts.size) != (expected, expected) {
+    panic("{name} has {answer.pieces.size} pieces and {answer.cuts.size} cuts, not {expected}")
+  }
+}
+
+fn mirrored(rings: [List<Point>]) -> List<List<Point>> {
+  rings.map(ring => ring.map(p => Point { x: p.y, y: p.x }))
+}
+
+fn main() {
+  expect_pieces(4, "the frame", tiled_frame())
+  expect_pieces(4, "the frame under a limit", tiled_frame(), limit: 960)
+  expect_pieces(4, "the room with a pillar in its middle", tiled_room(50, 50))
+  expect_pieces(5, "the room with a pillar in a wing", tiled_room(150, 25))
+  expect_pieces(5, "the same room, mirrored", mirrored(tiled_room(150, 25)))
+  expect_pieces(4, "the wheel", wheel())
+
+  for rings in [tiled_room(50, 50), wheel()] {
+    if convex.split_with_holes(rings[0], rings[1..], :quick).pieces.size != 5 {
+      panic("the quick mode's answer has changed")
+    }
+  }
+}
