@@ -53,6 +53,76 @@ pub fn wheel() -> List<List<Point>> {
   [rim, box(-100_000, -100_000, 200_000, 200_000)]
 }
 
+// Draws a solid with one hole, a dozen dents or fewer, and about this many corners. Each ring is a
+// few straight or rounded walls, whose ends are on a grid. If that's small, many of them line up.
+pub fn walled(edit rng: random.Rng, size: Int, grid: Int) -> List<List<Point>> {
+  loop {
+    outline = star(edit rng, 3 + rng.below(14), grid, grid / (1 + rng.below(4)))
+    hole = star(edit rng, 3 + rng.below(8), 1 + rng.below(grid / 2), 1).reversed()
+    if doubled_area(outline) <= 0 or doubled_area(hole) >= 0 { continue }
+
+    hole_size = rng.below(size * 3 / 4)
+    rings = [with_walls(edit rng, outline, size - hole_size), with_walls(edit rng, hole, hole_size)]
+    _ = convex.split_with_holes(rings[0], rings[1..], :quick) catch _ { continue }
+    if rings.sum(ring => right_turns(ring)) <= 12 { return rings }
+  }
+}
+
+// It goes counterclockwise round the origin, unless rounding to the grid spoils that.
+fn star(edit rng: random.Rng, size: Int, outer: Int, inner: Int) -> List<Point> {
+  List.filled_by(size, i => {
+    radius = if rng.below(3) == 0 { inner + rng.below(outer - inner + 1) } else { outer }
+    polar(0.0, F64(radius), (F64(i) + 0.8 * rng.float()) / F64(size))
+  })
+}
+
+// Enlarges a ring, and spreads corners along its sides. Some sides bow out to the right, and since
+// they follow a parabola exactly, that makes no new dent between their ends.
+fn with_walls(edit rng: random.Rng, ring: [Point], size: Int) -> List<Point> {
+  scale = 4096
+  weights = ring.map(_ => (1 + rng.below(4)).pow(3))
+  var corners = List<Point>()
+  for i, from in ring {
+    to = ring[(i + 1) % ring.size]
+    (dx, dy) = (to.x - from.x, to.y - from.y)
+    bow = rng.below(2) * rng.below(16)
+    steps = max(1, size * weights[i] / weights.sum())
+    for step in 0..steps {
+      part = step * scale / steps
+      (along, out) = (16 * scale * part, bow * part * (scale - part))
+      corners.push(Point {
+        x: 16 * scale * scale * from.x + along * dx + out * dy,
+        y: 16 * scale * scale * from.y + along * dy - out * dx,
+      })
+    }
+  }
+
+  corners
+}
+
+fn doubled_area(ring: [Point]) -> Int {
+  List
+    .filled_by(ring.size, i => (ring[i], ring[(i + 1) % ring.size]))
+    .sum(((a, b)) => a.x * b.y - a.y * b.x)
+}
+
+// These are a ring's dents, if the solid is on its left.
+fn right_turns(ring: [Point]) -> Int {
+  List.filled_by(ring.size, i => i).count(i => {
+    (a, b, c) = (ring[i], ring[(i + 1) % ring.size], ring[(i + 2) % ring.size])
+    i128(b.x - a.x) * (c.y - a.y) < i128(b.y - a.y) * (c.x - a.x)
+  })
+}
+
+// The same solid after a quarter turn, with each ring started anywhere and run either way round.
+pub fn turned(edit rng: random.Rng, rings: [List<Point>]) -> List<List<Point>> {
+  rings.map(ring => {
+    var corners = ring.map(p => Point { x: -p.y, y: p.x })
+    corners.rotate_left(rng.below(corners.size))
+    if rng.below(2) == 0 { corners.reversed() } else { corners }
+  })
+}
+
 pub type HoleShape = round | crescent
 
 // A disc with shallow dents, and up to 8 small holes in a row from its right. Nearly all the

@@ -2,8 +2,9 @@
 // doesn't matter.
 
 import convex { CornerLimit, Partition, Point }
+import random
 import tasks
-import /bench/holed_shapes { tiled_frame, tiled_room, wheel }
+import /bench/holed_shapes { tiled_frame, tiled_room, turned, walled, wheel }
 import /tests/audit
 
 // This leaves room for a slow machine.
@@ -32,7 +33,19 @@ fn mirrored(rings: [List<Point>]) -> List<List<Point>> {
   rings.map(ring => ring.map(p => Point { x: p.y, y: p.x }))
 }
 
+// How a solid is turned and numbered decides which corners the search starts from.
+fn split_drawn_solids() {
+  var rng = random.new(21)
+  for draw in 0..6 {
+    rings = walled(edit rng, 1000, grid: if draw % 2 == 0 { 8 } else { 1000 })
+    fewest = timely_split("solid {draw}", rings).pieces.size
+    limit = CornerLimit.of(rings.sum(ring => ring.size))
+    expect_pieces(fewest, "solid {draw}, turned", turned(edit rng, rings), limit)
+  }
+}
+
 fn main() {
+  split_drawn_solids()
   expect_pieces(4, "the frame", tiled_frame())
   expect_pieces(4, "the frame under a limit", tiled_frame(), limit: 960)
   expect_pieces(4, "the room with a pillar in its middle", tiled_room(50, 50))
