@@ -10,12 +10,20 @@
 part of thorough
 
 // The hole's path goes from its tip and back to it. Returns a corner of the outline.
-pub fn best_anchor(outline: Polygon, hole: [Point], limit: Int) -> Int {
+pub fn best_anchor(
+  outline: Polygon,
+  outline_roles: [Role],
+  hole: [Point],
+  hole_roles: [Role],
+  limit: Int,
+) -> Int {
   require limit >= 3 and hole.size > 0
+  require outline_roles.size == outline.points.size and hole_roles.size == hole.size
   claim 0 <= result < outline.points.size
 
   // The hole is only here to leave room for itself before any window.
   laps = hole + outline.points + outline.points
+  lap_roles = hole_roles + outline_roles + outline_roles
   var window = Polygon(laps, outline.is_counterclockwise)
   var spans_to = List.filled(laps.size, List<Span>()), counts = List<(Int, Int)>()
   for low in reverse hole.size..laps.size - 1 {
@@ -29,14 +37,15 @@ pub fn best_anchor(outline: Polygon, hole: [Point], limit: Int) -> Int {
     window = Polygon(laps[..end], outline.is_counterclockwise)
     proof stay_solved(wider, window, limit, low, spans_to)
     spans_to.truncate(end)
-    solve_spans_from(window, limit, low, edit spans_to)
+    solve_spans_from(window, lap_roles, limit, low, edit spans_to)
 
     anchor = low - hole.size
     if anchor >= outline.points.size or laps[low] >= hole[0] { continue }
     points = laps[..anchor] + hole + laps[low..end]
     tied = Polygon(points, outline.is_counterclockwise)
+    tied_roles = lap_roles[..anchor] + hole_roles + lap_roles[low..end]
     proof stay_solved(window, tied, limit, low, spans_to)
-    count = fewest_from(tied, limit, anchor, low, edit spans_to)
+    count = fewest_from(tied, tied_roles, limit, anchor, low, edit spans_to)
     proof stay_solved(tied, window, limit, low, spans_to)
     counts.push((count else continue, anchor))
   }
@@ -48,16 +57,20 @@ pub fn best_anchor(outline: Polygon, hole: [Point], limit: Int) -> Int {
 // `solved` on. It leaves just those in the table.
 fn fewest_from(
   polygon: Polygon,
+  role_of: [Role],
   limit: Int,
   start: Int,
   solved: Int,
   edit spans_to: List<List<Span>>,
 ) -> Int? {
-  require limit >= 3 and 0 <= start < solved < polygon.points.size
+  require limit >= 3 and 0 <= start < solved < polygon.points.size <= role_of.size
   proved require are_solved(polygon, limit, spans_to)
   claim are_solved(polygon, limit, spans_to) and start_from(solved, spans_to)
 
-  for low in reverse start..solved { solve_spans_from(polygon, limit, low, edit spans_to) }
+  for low in reverse start..solved {
+    solve_spans_from(polygon, role_of, limit, low, edit spans_to)
+  }
+
   count = spans_to[polygon.points.size - 1].first_where(span => span.low == start)?.pieces
   for edit spans in spans_to { spans.retain(span => span.low >= solved) }
   count

@@ -3,6 +3,7 @@
 import ./merge
 import ./partition { Partition }
 import ./polygon { Polygon }
+import ./roles
 import ./solid { Solid }
 import ./thorough
 import ./ties { Tie }
@@ -57,9 +58,18 @@ fn best_tie(solid: Solid, limit: Int) -> Tie {
 
   tip = (solid.tips().first() else thorough.no_split_found()).corner
   points = solid.polygon.points
-  outline = Polygon(points[..solid.rings.sizes[0]], solid.polygon.is_counterclockwise)
-  hole = ties.round_hole(solid, tip).map(corner => points[corner])
-  Tie { tip, anchor: thorough.best_anchor(outline, hole, limit) }
+  role_of = roles.of(solid, limit)
+  size = solid.rings.sizes[0]
+  path = ties.round_hole(solid, tip)
+  anchor = thorough.best_anchor(
+    Polygon(points[..size], solid.polygon.is_counterclockwise),
+    role_of[..size],
+    path.map(corner => points[corner]),
+    path.map(corner => role_of[corner]),
+    limit,
+  )
+
+  Tie { tip, anchor }
 }
 
 // Finds the fewest pieces that keep these ties, and then removes any tie that they don't need.
@@ -70,7 +80,9 @@ fn split_keeping(solid: Solid, limit: Int, kept: [Tie]) -> Partition {
 
   ring = ties.ring_along(solid, kept)
   points = ring.map(corner => solid.polygon.points[corner])
-  bases = thorough.search(Polygon(points, solid.polygon.is_counterclockwise), limit)
+  polygon = Polygon(points, solid.polygon.is_counterclockwise)
+  role_of = roles.of(solid, limit)
+  bases = thorough.search(polygon, ring.map(corner => role_of[corner]), limit)
   pieces = partition.cut_along(ring.size, bases).pieces
   finish(solid, limit, pieces.map(piece => piece.map(position => ring[position])))
 }

@@ -1,4 +1,5 @@
 import random
+import /bench/holed_shapes { turned, walled }
 import /tests/audit
 import /tests/model
 import /tests/shapes { random_solid }
@@ -60,6 +61,29 @@ test "with one hole, the thorough mode gives the fewest pieces" {
       expect thorough.fewest_conceivable_cuts(solid, limit) <= fewest
     }
   }
+}
+
+// No piece has all of a solid's corners. So a limit of one fewer rules out no split, but it does
+// make the search try every cut.
+test "the cuts that aren't tried with no limit never give fewer pieces" {
+  set_time_limit(120s)
+  grid = each(4, 8, 1000)
+  var rng = random.new(22)
+  for _ in 0..40 {
+    var rings = walled(edit rng, 20 + rng.below(50), grid)
+    size = rings.sum(ring => ring.size)
+    fewest = searched_pieces(rings, size - 1)
+    for _ in 0..4 {
+      rings = turned(edit rng, rings)
+      expect searched_pieces(rings, size) == fewest
+    }
+  }
+}
+
+fn searched_pieces(rings: [List<Point>], limit: Int) -> Int {
+  points = rings.flatten()
+  solid = Solid.with_holes(points, rings.map(ring => ring.size))
+  split_keeping(solid, limit, [best_tie(solid, limit)]).pieces.size
 }
 
 test "the thorough mode searches again when a better split has other ties" {

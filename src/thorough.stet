@@ -21,6 +21,7 @@ import ./outline { rises }
 import ./plan { Base, are_apart, avoids, has_base, is_plan }
 import ./polygon { Polygon }
 import ./quick
+import ./roles { Role }
 import ./solid { Solid }
 
 data Diagonal { low: Int, high: Int }
@@ -50,7 +51,7 @@ pub fn bases(solid: Solid, limit: Int) -> List<Base> {
   first_try = quick.bases(solid, limit)
   if first_try.size - 1 <= fewest_conceivable_cuts(solid, limit) { return first_try }
 
-  best = search(solid.polygon, limit)
+  best = search(solid.polygon, roles.of(solid, limit), limit)
   if best.size < first_try.size { best } else { first_try }
 }
 
@@ -69,13 +70,15 @@ pub fn fewest_conceivable_cuts(solid: Solid, limit: Int) -> Int {
   max(dents.ceil_div(2), (size - 2 + 2 * holes).ceil_div(limit - 2) + holes - 1)
 }
 
-pub fn search(polygon: Polygon, limit: Int) -> List<Base> {
-  require limit >= 3
+pub fn search(polygon: Polygon, role_of: [Role], limit: Int) -> List<Base> {
+  require limit >= 3 and role_of.size == polygon.points.size
   claim is_plan(polygon, limit, result)
 
   size = polygon.points.size
   var spans_to = List.filled(size, List<Span>())
-  for low in reverse 0..size - 1 { solve_spans_from(polygon, limit, low, edit spans_to) }
+  for low in reverse 0..size - 1 {
+    solve_spans_from(polygon, role_of, limit, low, edit spans_to)
+  }
 
   gather(polygon, limit, spans_to)
 }
@@ -107,8 +110,14 @@ fn gather(polygon: Polygon, _limit: Int, spans_to: [List<Span>]) -> List<Base> {
 pub fn no_split_found() -> never { panic("the search found no way to split a simple polygon") }
 
 // Adds the spans that start at `low`, given those that start later.
-fn solve_spans_from(polygon: Polygon, limit: Int, low: Int, edit spans_to: List<List<Span>>) {
-  require limit >= 3 and 0 <= low < polygon.points.size
+fn solve_spans_from(
+  polygon: Polygon,
+  role_of: [Role],
+  limit: Int,
+  low: Int,
+  edit spans_to: List<List<Span>>,
+) {
+  require limit >= 3 and 0 <= low < polygon.points.size <= role_of.size
   proved require are_solved(polygon, limit, spans_to)
   claim are_solved(polygon, limit, spans_to)
   claim if start_from(low, old spans_to) { start_from(low, spans_to) }
@@ -122,6 +131,8 @@ fn solve_spans_from(polygon: Polygon, limit: Int, low: Int, edit spans_to: List<
     span = if high == low + 1 {
       Span { low, pieces: 0, cuts: [], chain: proof_only([low, high]) }
     } else {
+      is_whole = low == 0 and high == size - 1
+      if role_of[low] != :hub and role_of[high] != :hub and not is_whole { continue }
       chain = chains_to[high].first_where(chain => not chain.arc.is_flat) else continue
       cuts = cuts_in(chain, high, chains_to)
       Span { low, pieces: chain.pieces + 1, cuts, chain: chain.arc.corners }
