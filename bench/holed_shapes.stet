@@ -59,10 +59,11 @@ pub fn walled(edit rng: random.Rng, size: Int, grid: Int) -> List<List<Point>> {
   loop {
     outline = star(edit rng, 3 + rng.below(14), grid, grid / (1 + rng.below(4)))
     hole = star(edit rng, 3 + rng.below(8), 1 + rng.below(grid / 2), 1).reversed()
-    if doubled_area(outline) <= 0 or doubled_area(hole) >= 0 { continue }
-
     hole_size = rng.below(size * 3 / 4)
     rings = [with_walls(edit rng, outline, size - hole_size), with_walls(edit rng, hole, hole_size)]
+
+    // Bowed walls can turn a thin hole inside out, and then its right turns aren't its dents.
+    if doubled_area(rings[0]) <= 0 or doubled_area(rings[1]) >= 0 { continue }
     _ = convex.split_with_holes(rings[0], rings[1..], :quick) catch _ { continue }
     if rings.sum(ring => right_turns(ring)) <= 12 { return rings }
   }
@@ -100,10 +101,14 @@ fn with_walls(edit rng: random.Rng, ring: [Point], size: Int) -> List<Point> {
   corners
 }
 
-fn doubled_area(ring: [Point]) -> Int {
-  List
-    .filled_by(ring.size, i => (ring[i], ring[(i + 1) % ring.size]))
-    .sum(((a, b)) => a.x * b.y - a.y * b.x)
+fn doubled_area(ring: [Point]) -> i128 {
+  var area: i128 = 0
+  for i, a in ring {
+    b = ring[(i + 1) % ring.size]
+    area += i128(a.x) * b.y - i128(a.y) * b.x
+  }
+
+  area
 }
 
 // These are a ring's dents, if the solid is on its left.
