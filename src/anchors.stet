@@ -3,7 +3,7 @@
 // That ring is the hole's path, and then a lap of the outline from the anchor. With two laps laid
 // end to end, each anchor's is a window on them. The window slides back a corner at a time, so the
 // outline's own spans are solved just once, and only those from the hole are solved for each
-// anchor.
+// anchor. An unused corner is no anchor and starts no chain, so with few dents that's little work.
 //
 // A tie that crosses or touches something needs no test, since its ring has no split.
 
@@ -40,7 +40,10 @@ pub fn best_anchor(
     solve_spans_from(window, lap_roles, limit, low, edit spans_to)
 
     anchor = low - hole.size
-    if anchor >= outline.points.size or laps[low] >= hole[0] { continue }
+    if anchor >= outline.points.size or laps[low] >= hole[0] or lap_roles[low] == :unused {
+      continue
+    }
+
     points = laps[..anchor] + hole + laps[low..end]
     tied = Polygon(points, outline.is_counterclockwise)
     tied_roles = lap_roles[..anchor] + hole_roles + lap_roles[low..end]

@@ -58,7 +58,7 @@ fn best_tie(solid: Solid, limit: Int) -> Tie {
 
   tip = (solid.tips().first() else thorough.no_split_found()).corner
   points = solid.polygon.points
-  role_of = roles.of(solid, limit)
+  role_of = roles.with_few_landings(solid, limit)
   size = solid.rings.sizes[0]
   path = ties.round_hole(solid, tip)
   anchor = thorough.best_anchor(

@@ -70,13 +70,60 @@ test "the cuts that aren't tried with no limit never give fewer pieces" {
   grid = each(4, 8, 1000)
   var rng = random.new(22)
   for _ in 0..40 {
-    var rings = walled(edit rng, 20 + rng.below(50), grid)
+    var rings = walled(edit rng, 30 + rng.below(60), grid)
     size = rings.sum(ring => ring.size)
     fewest = searched_pieces(rings, size - 1)
     for _ in 0..4 {
       rings = turned(edit rng, rings)
       expect searched_pieces(rings, size) == fewest
     }
+  }
+}
+
+test "a best split may need both ends of a side that a dent points at" {
+  room = [
+    (8961, 4437),
+    (6062, 7952),
+    (3380, 9411),
+    (1903, 9817),
+    (6371, 7515),
+    (-7714, 6362),
+    (-6653, -7465),
+  ]
+  expect_fewest_however_turned(6, room, [(2228, 4084), (2551, 1684), (443, 2912)])
+}
+
+test "a best split may need a landing that only a line through two dents finds" {
+  room = [
+    (-3270, 9450),
+    (-3060, -3743),
+    (-8888, 4582),
+    (-6548, -7557),
+    (-5000, -8660),
+    (-4154, -9096),
+    (6548, -7557),
+    (-2089, -4158),
+    (9819, -1892),
+    (2357, 9718),
+    (1377, 5297),
+    (1423, 9898),
+  ]
+  expect_fewest_however_turned(7, room, [(-29, -620), (5385, 4171), (1664, 4333)])
+}
+
+// A huddle of straight corners by the first one makes the dents few by comparison.
+fn expect_fewest_however_turned(fewest: Int, room: [(Int, Int)], hole: [(Int, Int)]) {
+  var rings = [room, hole].map(ring => ring.map(((x, y)) => Point { x: 9999 * x, y: 9999 * y }))
+  (first, dx, dy) = (rings[0][0], room[1].0 - room[0].0, room[1].1 - room[0].1)
+  for step in 1..50 {
+    rings[0].insert(step, Point { x: first.x + step * dx, y: first.y + step * dy })
+  }
+
+  expect searched_pieces(rings, rings.sum(ring => ring.size) - 1) == fewest
+  var rng = random.new(23)
+  for _ in 0..32 {
+    rings = turned(edit rng, rings)
+    expect searched_pieces(rings, Int.max_value()) == fewest
   }
 }
 

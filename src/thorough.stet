@@ -34,6 +34,10 @@ type Span {
   chain: ProofOnly<List<Int>>,
 }
 
+fn Span.of_side(low: Int, high: Int) -> Span {
+  Span { low, pieces: 0, cuts: [], chain: proof_only([low, high]) }
+}
+
 type Chain {
   arc: Arc,
   room: Int,         // How many more corners it can take.
@@ -117,10 +121,15 @@ fn solve_spans_from(
   low: Int,
   edit spans_to: List<List<Span>>,
 ) {
-  require limit >= 3 and 0 <= low < polygon.points.size <= role_of.size
+  require limit >= 3 and 0 <= low < polygon.points.size - 1 and polygon.points.size <= role_of.size
   proved require are_solved(polygon, limit, spans_to)
   claim are_solved(polygon, limit, spans_to)
   claim if start_from(low, old spans_to) { start_from(low, spans_to) }
+
+  if role_of[low] == :unused {
+    spans_to[low + 1].push(Span.of_side(low, low + 1))
+    return
+  }
 
   size = polygon.points.size
   var chains_to = List.filled(size, List<Chain>())
@@ -129,8 +138,9 @@ fn solve_spans_from(
 
     chains_to[high] = best_chains(polygon, limit, low, high, spans_to[high], chains_to)
     span = if high == low + 1 {
-      Span { low, pieces: 0, cuts: [], chain: proof_only([low, high]) }
+      Span.of_side(low, high)
     } else {
+      // A hub needs its spans even to unused corners, since they stand in for its worse chains.
       is_whole = low == 0 and high == size - 1
       if role_of[low] != :hub and role_of[high] != :hub and not is_whole { continue }
       chain = chains_to[high].first_where(chain => not chain.arc.is_flat) else continue
