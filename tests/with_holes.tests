@@ -39,6 +39,28 @@ test "the thorough mode finds the best way round one hole" {
   expect counts(sound_split([corners, hole], :thorough, limit: 4)) == (5, 5)
 }
 
+test "a room with a pillar needs one more piece under a limit of 4" {
+  room = outline([(0, 0), (8, 0), (8, 5), (5, 5), (5, 8), (0, 8)])
+  pillar = outline([(2, 2), (3, 2), (3, 3), (2, 3)])
+  expect counts(sound_split([room, pillar], :thorough)) == (4, 4)
+  expect counts(sound_split([room, pillar], :thorough, limit: 4)) == (5, 5)
+}
+
+test "with two holes, no limit may give more pieces than a limit, but the ties' promise holds" {
+  rings: List<List<Point>> = [
+    outline([(3, 0), (12, 3), (8, 12), (0, 10)]),
+    outline([(8, 9), (9, 4), (10, 7)]),
+    outline([(6, 3), (7, 2), (3, 2)]),
+  ]
+
+  expect solid_model.Puzzle(rings, Int.max_value()).fewest_pieces() == 9
+  expect sound_split(rings, :thorough, limit: 4).pieces.size == 9
+
+  answer = sound_split(rings, :thorough)
+  expect answer.pieces.size is 9 | 10
+  expect solid_model.is_best_for_some_ties(rings, Int.max_value(), answer)
+}
+
 test "a wall with two windows is split" {
   wall = outline([(0, 0), (15, 0), (15, 9), (0, 9)])
   rings = [wall, window, outline([(9, 3), (12, 3), (12, 6), (9, 6)])]
