@@ -53,6 +53,13 @@ pub fn wheel() -> List<List<Point>> {
   [rim, box(-100_000, -100_000, 200_000, 200_000)]
 }
 
+// A round outline, and a round hole with a tenth of its radius and a quarter of the corners.
+pub fn washer(size: Int) -> List<List<Point>> {
+  [(size - size / 4, 1e9), (size / 4, 1e8)].map(((count, radius)) => {
+    List.filled_by(count, i => polar(0.0, radius, F64(i) / F64(count)))
+  })
+}
+
 // Draws a solid with one hole, a dozen dents or fewer, and about this many corners. Each ring is a
 // few straight or rounded walls, whose ends are on a grid. If that's small, many of them line up.
 pub fn walled(edit rng: random.Rng, size: Int, grid: Int) -> List<List<Point>> {
