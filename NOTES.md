@@ -16,6 +16,7 @@ The *solid* is my polygon less its holes, if it has any.
 8. Every valid shape is split, however large its coordinates, and any other is refused with a reason that's true. A shape is valid if its outline and holes are simple polygons, and each hole is strictly inside the outline and apart from every other.
 9. An empty list of holes gives the same answer as none.
 10. If I ask to skip straight corners, a corner is skipped just if its own ring goes exactly straight on there. No piece or cut names one, and the rest keep my numbering. The shape is split as if they had been left out, so in rules 2 and 4 to 7 a corner is one that's kept.
+11. With one hole, a dozen dents or fewer, and no limit below the number of kept corners, the thorough mode splits about a thousand corners in a few seconds at most, however the shape is turned or numbered. No shape is refused for its size.
 
 ## Other rules
 - If a shape has several faults, only one is reported.

@@ -45,6 +45,15 @@ The pieces cover the *solid*, which is the polygon less its holes. With an empty
 - **`cuts`** have their lower corner first. Their first piece is the one that runs along them from the higher corner to the lower. There is one cut fewer than there are pieces and holes together.
 - **`:thorough`** never gives more pieces than `:quick`. With one hole, it gives the fewest that cuts can. **With several, it may not give the fewest.** Some of its cuts, one for each hole, tie every hole to the outline, directly or through other holes, and no split that keeps those cuts has fewer pieces.
 
+**With one hole, keep the thorough mode to about 150 kept corners,** unless there are a dozen dents or fewer and no limit. Then a thousand corners take a few seconds at most. Otherwise, 400 can take many minutes under a tight limit. [Speed](#speed) has measured times.
+- A *dent* is a corner where the solid's angle is over 180°, so a square hole has four.
+- A limit that's at least the number of kept corners counts as none.
+- Every corner is kept, unless you [skip the straight ones](#skipping-straight-corners).
+
+**With many holes, the thorough mode can give about twice the fewest pieces.**
+- **Turning or renumbering a shape can change the count,** and so can slanting it. A square room of side 30 with 100 unit pillars, one at each (3i+1, 3j+1), gives 103 pieces with no limit. With each (x,y) moved to (x+y,y) it gives 215, though the same 103 still fit.
+- **A looser limit can raise the count,** even with two holes. The outline (3,0) (12,3) (8,12) (0,10) with the holes (8,9) (9,4) (10,7) and (6,3) (7,2) (3,2) gives 9 pieces under a limit of 4, but 10 with none.
+
 It fails with a `NotSimple` if the outline has too few corners, or if a ring touches or crosses itself or another. It can also fail with a `BadHole`: `:too_few_corners(hole)`, `:not_inside_outline(hole)` or `:inside_another(inner, outer)`. Holes are numbered from 0.
 
 ## Skipping straight corners
@@ -71,25 +80,36 @@ No polygon is refused for its size, so use the quick mode for large ones. These 
 | Mode | Limit | Corners | Time |
 |-|-|-:|-:|
 | quick | 8 | 1,000,000 | 1.3 s |
-| thorough | none | 100 | 2 ms |
-| thorough | none | 1,000 | 5 s |
+| thorough | none | 100 | 1 ms |
+| thorough | none | 1,000 | 0.8 s |
 | thorough | 8 | 100 | 25 ms |
 | thorough | 8 | 400 | 5 s |
 | thorough | 4 | 400 | 22 s |
 | thorough | 8 | 1,000 | over 3 minutes |
 
-With holes, these are the slowest times seen for the shapes in bench/holes.stet, and for its sprite at a larger size or with its holes huddled by one wall. One hole takes longer than five, since the thorough mode then tries every way to tie it.
+With holes, these are the slowest times seen for the shapes in bench/holes.stet, and for its sprite and washer at a larger size or with the sprite's holes huddled by one wall. One hole takes longer than five, since the thorough mode then looks for the best way to tie it.
 
 | Mode | Limit | Corners in all | Holes | Time |
 |-|-|-:|-:|-:|
 | quick | 3 | 360,004 | 90,000 | 0.7 s |
 | quick | 8 | 4,000,004 | 1,000,000 | 10 s |
-| thorough | none | 150 | 1 | 0.2 s |
+| thorough | none | 150 | 1 | 0.1 s |
 | thorough | 8 | 150 | 1 | 1.3 s |
 | thorough | 8 | 150 | 5 | 0.1 s |
 | thorough | 4 | 150 | 1 | 6 s |
 | thorough | 8 | 400 | 1 | 2 minutes |
+| thorough | 4 | 400 | 1 | over 9 minutes |
 | thorough | 8 | 400 | 5 | 8 s |
+
+With one hole, a dozen dents or fewer and no limit, the thorough mode is much faster, however the shape is turned or numbered.
+
+| Shape | Corners in all | Time |
+|-|-:|-:|
+| A tiled window frame | 960 | 0.08 s |
+| A tiled room with a pillar | 900 | 0.09 s |
+| A wheel with a square axle hole | 1,204 | 0.16 s |
+| The slowest of 100 random shapes in bench/holes.stet | about 1,000 | 0.6 s |
+| The slowest seen, a round room with spikes and a scalloped hole | about 1,000 | 1.4 s |
 
 ## What's proved
 These are the claims on `split` in convex.stet. They hold in both modes, for any coordinates and any limit. This section and the next two are about calls without `skip_straight`. Holes and skipping have their own sections, at the end.
@@ -151,7 +171,8 @@ The check also pairs off the pieces' sides, which has to leave just the rings' o
 - Those checks pass, so every valid shape gets an answer.
 - Every other shape is refused, and a hole that's said to be outside the outline or inside another really is.
 - The pieces cover the solid exactly once. Each cut stays inside it, is listed once, and is needed by a dent or the limit.
-- With one hole, the thorough mode gives the fewest pieces. With several, it picks cuts that tie the holes to the outline, and gives the fewest that keep those cuts.
+- With one hole, the thorough mode gives the fewest pieces. With several, it picks cuts that tie the holes to the outline, and gives the fewest that keep those cuts. With no limit it leaves most cuts untried, and src/roles.stet argues that this loses nothing. The prover hasn't checked that argument.
+- With one hole, a dozen dents or fewer and no limit, a thousand corners take a few seconds at most. test/few_dents.stet allows each call 10 s, without optimizing.
 - The quick mode's time grows about as fast as the corners. slow/growth.stet checks that up to a million holes.
 
 | What | Compared with | On |
@@ -160,7 +181,9 @@ The check also pairs off the pieces' sides, which has to leave just the rings' o
 | Pieces and cuts | tests/audit.stet alone | Two shapes with 90,000 holes, and sprites of 150 corners |
 | The fewest pieces, and the fewest for some ties | An exhaustive search (tests/solid_model.tests) | Random solids of up to 16 corners, with up to 3 holes |
 | The fewest pieces | The same solid, turned three ways | Random solids of about 40 corners, with one hole |
-| The fewest pieces | A count worked out by hand | Two sprites of 150 corners, with one hole |
+| The fewest pieces, with no limit | The same search, trying every cut | Random solids of up to 90 corners, with one hole and few dents, turned four ways |
+| The fewest pieces, with no limit | The same solid, turned and renumbered | Six random solids of about 1,000 corners, with one hole and few dents |
+| The fewest pieces | A count worked out by hand | Two sprites of 150 corners, and a frame, two rooms and a wheel of about 1,000, each with one hole |
 | Refusals | A test of every two sides, and of which ring is inside which | Every two triangles on a 3 by 3 grid, and random rings |
 | Refusals | A planted hole in a hole, and one outside | A level with 90,000 holes |
 

@@ -27,8 +27,11 @@ pub type BadHole = solid.BadHole
 pub type CornerLimit = Int where it >= 3
 
 // The quick mode suits any size, and leaves no cut that could be removed. The thorough mode finds
-// the fewest pieces, unless there are several holes. It suits a few hundred corners, since its time
-// grows with their cube or worse.
+// the fewest pieces, unless there are several holes. Without holes it suits a few hundred corners,
+// since its time grows with their cube or worse.
+//
+// With one hole, keep the thorough mode to about 150 kept corners, unless there are a dozen dents
+// or fewer and no limit below the number of corners. Then a thousand take a few seconds at most.
 pub type Mode = quick | thorough
 
 // Splits the polygon that has these corners. They may run either way round, and the first isn't
