@@ -56,6 +56,35 @@ test "a hole's straight corners are skipped too" {
   expect triangles.pieces.all(piece => piece.size == 3 and not piece.has(1) and not piece.has(7))
 }
 
+test "skipping can give more pieces, since no cut may end at a skipped corner" {
+  notched = outline([(0, 0), (2, 0), (4, 0), (4, 4), (2, 1), (0, 4)])
+  answer = split(notched, :thorough)
+  expect answer.pieces.sorted() == [[0, 1, 4, 5], [1, 2, 3, 4]]
+  expect ends_of_cuts(answer) == [(1, 4)]
+  expect split(notched, :thorough, skip_straight: true).pieces.sorted()
+    == [[0, 2, 4], [0, 4, 5], [2, 3, 4]]
+}
+
+test "skipping can give more pieces round a hole" {
+  room = outline([(0, 0), (12, 0), (12, 12), (6, 12), (0, 12)])
+  holes = [outline([(4, 4), (8, 4), (6, 8)])]
+  answer = split_with_holes(room, holes, :thorough)
+  expect answer.pieces.sorted() == [[0, 1, 6, 5], [0, 5, 7, 3, 4], [1, 2, 3, 7, 6]]
+  expect answer.cuts.size == 3
+
+  skipping = split_with_holes(room, holes, :thorough, skip_straight: true)
+  expect skipping.pieces.size == 4 and skipping.cuts.size == 4
+}
+
+test "skipping can give twice the pieces, with or without a limit" {
+  room = outline([(0, 0), (6, 0), (12, 0), (12, 6), (12, 12), (6, 12), (0, 12), (0, 6)])
+  holes = [outline([(6, 4), (8, 6), (6, 8), (4, 6)])]
+  limit: CornerLimit? = each(none, some(12), some(5), some(4))
+  expect split_with_holes(room, holes, :thorough, limit).pieces.size
+    == if limit == 4 { 6 } else { 4 }
+  expect split_with_holes(room, holes, :thorough, limit, skip_straight: true).pieces.size == 8
+}
+
 test "a corner that turns at all is kept" {
   e = 1_000_000_000_000_000_000
   mode = each(Mode.all)

@@ -74,6 +74,38 @@ test "a wall with two windows is split" {
   expect answer.pieces.sum(piece => model.area(piece.map(i => points[i]))) == 2 * 117
 }
 
+const yard = outline([(0, 0), (12, 0), (12, 12), (0, 12)])
+
+test "a hole may lie in another's bay" {
+  rings = [
+    yard,
+    outline([(2, 2), (10, 2), (4, 6), (10, 10), (2, 10)]),
+    outline([(7, 6), (9, 5), (9, 7)]),
+  ]
+
+  mode = each(Mode.all)
+  _ = sound_split(rings, mode)
+  expect counts(sound_split(rings, mode, limit: 3)) == (14, 15)
+}
+
+test "the largest square is split round the smallest hole" {
+  (low, high) = (Int.min_value(), Int.max_value())
+  corners = outline([(low, low), (high, low), (high, high), (low, high)])
+  holes = [outline([(-1, -1), (0, -1), (0, 0), (-1, 0)])]
+  expect split_with_holes(corners, holes, :thorough).pieces.sorted()
+    == [[0, 1, 5, 4], [0, 4, 7, 3], [1, 2, 6, 5], [2, 3, 7, 6]]
+  expect counts(split_with_holes(corners, holes, each(Mode.all), max_corners: 3)) == (8, 8)
+}
+
+test "a hole may not repeat its first corner at its end" {
+  holes = [outline([(4, 4), (8, 4), (6, 8), (4, 4)])]
+  (mode, skip_straight) = (each(Mode.all), each(false, true))
+  expect split_with_holes(yard, holes, mode, none, skip_straight) fails NotSimple.repeated_corner(
+    4,
+    7,
+  )
+}
+
 test "a hole may not touch or cross the outline or another hole" {
   mode = each(Mode.all)
   expect split_with_holes(
