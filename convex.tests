@@ -44,7 +44,7 @@ expect CornerLimit.of(2) is none
 
 // Expects all that both modes promise.
 fn expect_sound(corners: [Point], limit: CornerLimit?, answer: Partition) {
-  model.expect_tiling(corners, answer.pieces)
+  model.expect_tiling([corners], answer.pieces)
   expect audit.find_flaw(corners, limit else corners.size, answer) is none
   expect answer.pieces.all(piece => piece.is_sorted())
   if limit is some(most) { expect answer.pieces.all(piece => piece.size <= most) }

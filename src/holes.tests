@@ -9,7 +9,7 @@ import ./geometry { Point }
 const limits = [3, 4, 5, 6, 8, Int.max_value()]
 
 fn expect_sound(rings: [List<Point>], limit: Int, answer: Partition) {
-  model.expect_solid_tiling(rings, answer.pieces)
+  model.expect_tiling(rings, answer.pieces)
   expect audit.find_flaw(rings[0], limit, answer, holes: rings[1..]) is none
 }
 

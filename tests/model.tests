@@ -1,5 +1,5 @@
 // Slow, plain geometry to judge the package by. It shares none of the package's code, and is only
-// for small coordinates.
+// for small coordinates. A solid is given as rings: its outline, and then any holes.
 
 import /src/geometry { Point }
 import /src/solid { BadHole }
@@ -116,21 +116,6 @@ pub fn area(points: [Point]) -> Int {
   total
 }
 
-// Whether the segment between two corners is strictly inside the polygon, apart from its ends.
-pub fn is_diagonal(points: [Point], from: Int, to: Int) -> Bool {
-  a = points[from]
-  b = points[to]
-  for i, p in points {
-    next = (i + 1) % points.size
-    shared_ends = [i, next].count(end => end == from or end == to)
-    if shared_ends == 2 or (p != a and p != b and is_on_segment(p, a, b)) { return false }
-    if shared_ends == 0 and segments_meet(a, b, p, points[next]) { return false }
-  }
-
-  doubled = points.map(p => Point { x: 2 * p.x, y: 2 * p.y })
-  is_inside(doubled, Point { x: a.x + b.x, y: a.y + b.y })
-}
-
 // Counts the sides that a ray to the right crosses. The point mustn't be on the outline.
 pub fn is_inside(points: [Point], p: Point) -> Bool {
   var crossings = 0
@@ -154,18 +139,51 @@ pub fn sides_of(piece: [Int]) -> List<(Int, Int)> {
   List.filled_by(piece.size, i => (piece[i], piece[(i + 1) % piece.size]))
 }
 
-// Expects convex pieces that cover the polygon once. They do if they all run the same way, and
-// their sides cancel in pairs to leave just the polygon's.
-pub fn expect_tiling(points: [Point], pieces: [List<Int>]) {
-  expect pieces.all(piece => is_convex(points, piece))
-  expect pieces.sum(piece => area(piece.map(i => points[i]))) == area(points)
+// Whether the segment between two corners runs through the solid, and touches nothing else.
+pub fn is_cut(rings: [List<Point>], from: Int, to: Int) -> Bool {
+  points = rings.flatten()
+  (a, b) = (points[from], points[to])
+  for (i, next) in sides_of_rings(rings) {
+    p = points[i]
+    shared_ends = [i, next].count(end => end == from or end == to)
+    if shared_ends == 2 or (p != a and p != b and is_on_segment(p, a, b)) { return false }
+    if shared_ends == 0 and segments_meet(a, b, p, points[next]) { return false }
+  }
+
+  middle = Point { x: a.x + b.x, y: a.y + b.y }
+  from != to and every i, ring in rings {
+    is_inside(ring.map(p => Point { x: 2 * p.x, y: 2 * p.y }), middle) == (i == 0)
+  }
+}
+
+// The solid's sides, in the direction that pieces run along them.
+pub fn edge_of(rings: [List<Point>]) -> List<(Int, Int)> {
+  is_turned = rings.flat_map(ring => {
+    List.filled(ring.size, ring != rings[0] and area(ring).sign() == area(rings[0]).sign())
+  })
+
+  sides_of_rings(rings).map(((a, b)) => if is_turned[a] { (b, a) } else { (a, b) })
+}
+
+// Expects convex pieces that cover the solid once. They do if they all run the same way, and their
+// sides cancel in pairs to leave just the solid's.
+pub fn expect_tiling(rings: [List<Point>], pieces: [List<Int>]) {
+  points = rings.flatten()
+  winding = area(rings[0]).sign()
+  shapes = pieces.map(piece => piece.map(i => points[i]))
+  for shape in shapes {
+    expect area(shape).sign() == winding and is_convex(shape, List.filled_by(shape.size, i => i))
+  }
+
+  expect shapes.sum(shape => area(shape).abs())
+    == area(rings[0]).abs() - rings[1..].sum(hole => area(hole).abs())
 
   sides = pieces.flat_map(piece => sides_of(piece))
-  outer_sides = sides_of(List.filled_by(points.size, i => i))
+  edge = edge_of(rings)
   expect Set.of(sides).size == sides.size
-  expect outer_sides.all(side => sides.has(side))
+  expect edge.all(side => sides.has(side))
   for (a, b) in sides {
-    expect outer_sides.has((a, b)) or (sides.has((b, a)) and is_diagonal(points, a, b))
+    expect edge.has((a, b)) or (sides.has((b, a)) and is_cut(rings, a, b))
   }
 }
 
@@ -175,7 +193,7 @@ pub fn fewest_pieces(points: [Point], limit: Int) -> Int {
   for low in reverse 0..points.size - 1 {
     fewest[(low, low + 1)] = 0
     for high in low + 2..points.size {
-      if (low, high) == (0, points.size - 1) or is_diagonal(points, low, high) {
+      if (low, high) == (0, points.size - 1) or is_cut([points], low, high) {
         fewest[(low, high)] = fewest_with(points, limit, [low], high, fewest)
           else panic("a triangle stands on every diagonal")
       }
@@ -252,53 +270,6 @@ pub fn fewest_pieces_by_table(points: [Point], limit: Int?) -> Int {
 // The later corners that a side or a diagonal leads to.
 fn corners_in_reach(points: [Point], from: Int) -> List<Int> {
   List.filled_by(points.size - from - 1, i => from + 1 + i).filter(to => {
-    to == from + 1 or (to + 1) % points.size == from or is_diagonal(points, from, to)
+    to == from + 1 or (to + 1) % points.size == from or is_cut([points], from, to)
   })
-}
-
-// Whether the segment between two corners runs through the solid, and touches nothing else.
-pub fn is_cut(rings: [List<Point>], from: Int, to: Int) -> Bool {
-  points = rings.flatten()
-  (a, b) = (points[from], points[to])
-  for (i, next) in sides_of_rings(rings) {
-    p = points[i]
-    shared_ends = [i, next].count(end => end == from or end == to)
-    if shared_ends == 2 or (p != a and p != b and is_on_segment(p, a, b)) { return false }
-    if shared_ends == 0 and segments_meet(a, b, p, points[next]) { return false }
-  }
-
-  middle = Point { x: a.x + b.x, y: a.y + b.y }
-  from != to and every i, ring in rings {
-    is_inside(ring.map(p => Point { x: 2 * p.x, y: 2 * p.y }), middle) == (i == 0)
-  }
-}
-
-// The solid's sides, in the direction that pieces run along them.
-pub fn edge_of(rings: [List<Point>]) -> List<(Int, Int)> {
-  is_turned = rings.flat_map(ring => {
-    List.filled(ring.size, ring != rings[0] and area(ring).sign() == area(rings[0]).sign())
-  })
-
-  sides_of_rings(rings).map(((a, b)) => if is_turned[a] { (b, a) } else { (a, b) })
-}
-
-// As expect_tiling, for an outline and its holes.
-pub fn expect_solid_tiling(rings: [List<Point>], pieces: [List<Int>]) {
-  points = rings.flatten()
-  winding = area(rings[0]).sign()
-  shapes = pieces.map(piece => piece.map(i => points[i]))
-  for shape in shapes {
-    expect area(shape).sign() == winding and is_convex(shape, List.filled_by(shape.size, i => i))
-  }
-
-  expect shapes.sum(shape => area(shape).abs())
-    == area(rings[0]).abs() - rings[1..].sum(hole => area(hole).abs())
-
-  sides = pieces.flat_map(piece => sides_of(piece))
-  edge = edge_of(rings)
-  expect Set.of(sides).size == sides.size
-  expect edge.all(side => sides.has(side))
-  for (a, b) in sides {
-    expect edge.has((a, b)) or (sides.has((b, a)) and is_cut(rings, a, b))
-  }
 }

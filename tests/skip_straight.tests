@@ -152,7 +152,7 @@ fn sound_split(rings: [List<Point>], mode: Mode, limit: CornerLimit?) -> Partiti
   }
 
   expect by_hand == split_with_holes(plain[0], plain[1..], mode, limit)
-  model.expect_solid_tiling(plain, by_hand.pieces)
+  model.expect_tiling(plain, by_hand.pieces)
   expect audit.find_flaw(plain[0], limit else points.size, by_hand, holes: plain[1..]) is none
   by_hand
 }

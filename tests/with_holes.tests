@@ -8,7 +8,7 @@ import ./solid_model
 // Expects all that both modes promise.
 fn sound_split(rings: [List<Point>], mode: Mode, limit: CornerLimit? = none) -> Partition {
   answer = split_with_holes(rings[0], rings[1..], mode, limit)
-  model.expect_solid_tiling(rings, answer.pieces)
+  model.expect_tiling(rings, answer.pieces)
   expect audit.find_flaw(rings[0], limit else Int.max_value(), answer, holes: rings[1..]) is none
   answer
 }
