@@ -1,5 +1,5 @@
 import random
-import ./tests/audit
+import ./tests/checks { expect_sound, limits }
 import ./tests/model
 import ./tests/shapes { all_polygons, dented_bowl, outline, random_polygon, with_straight_corners }
 
@@ -42,36 +42,12 @@ test "a five-pointed star is refused, though it turns the same way at every corn
 
 expect CornerLimit.of(2) is none
 
-// Expects all that both modes promise.
-fn expect_sound(corners: [Point], limit: CornerLimit?, answer: Partition) {
-  model.expect_tiling([corners], answer.pieces)
-  expect audit.find_flaw(corners, limit else corners.size, answer) is none
-  expect answer.pieces.all(piece => piece.is_sorted())
-  if limit is some(most) { expect answer.pieces.all(piece => piece.size <= most) }
-
-  expect answer.cuts.size == answer.pieces.size - 1
-  expect Set.of(answer.cuts.map(cut => (cut.from, cut.to))).size == answer.cuts.size
-  for cut in answer.cuts {
-    expect cut.from < cut.to
-    expect model.sides_of(answer.pieces[cut.pieces.0]).has((cut.to, cut.from))
-    expect model.sides_of(answer.pieces[cut.pieces.1]).has((cut.from, cut.to))
-  }
-
-  for cut in answer.cuts {
-    var joined = (answer.pieces[cut.pieces.0] + answer.pieces[cut.pieces.1]).sorted()
-    joined.dedup()
-    expect not model.is_convex(corners, joined) or (limit is some(most) and joined.size > most)
-  }
-}
-
-const limits: List<CornerLimit?> = [none, 3, 4, 5, 6, 8]
-
 // The exhaustive search is too slow for large polygons, and for ones with large pieces.
 fn expect_rules(corners: [Point], limit: CornerLimit?, is_exhaustive: Bool = true) {
   quickly = split(corners, :quick, limit)
   thoroughly = split(corners, :thorough, limit)
-  expect_sound(corners, limit, quickly)
-  expect_sound(corners, limit, thoroughly)
+  expect_sound([corners], limit, quickly)
+  expect_sound([corners], limit, thoroughly)
   expect thoroughly.pieces.size <= quickly.pieces.size
   expect thoroughly.pieces.size == model.fewest_pieces_by_table(corners, limit)
   if is_exhaustive {
@@ -131,7 +107,7 @@ test "the thorough mode finds the fewest pieces when a roomy limit only just all
 test "the thorough mode finds the one corner that lets every piece have four" {
   corners = shapes.bowl_with_spike(30, aimed_from: 2 * each(0..=30))
   answer = split(corners, :thorough, max_corners: 4)
-  expect_sound(corners, 4, answer)
+  expect_sound([corners], 4, answer)
   expect answer.pieces.all(piece => piece.size == 4)
 }
 

@@ -1,17 +1,8 @@
 import random
 import /bench/holed_shapes { turned, walled }
-import /tests/audit
-import /tests/model
+import /tests/checks { expect_sound, expect_thorough_promise, limits }
 import /tests/shapes { random_solid }
-import /tests/solid_model
 import ./geometry { Point }
-
-const limits = [3, 4, 5, 6, 8, Int.max_value()]
-
-fn expect_sound(rings: [List<Point>], limit: Int, answer: Partition) {
-  model.expect_tiling(rings, answer.pieces)
-  expect audit.find_flaw(rings[0], limit, answer, holes: rings[1..]) is none
-}
 
 test "the quick mode tiles random solids, and leaves no needless cut" {
   grid = each(8, 14, 1000)
@@ -20,7 +11,9 @@ test "the quick mode tiles random solids, and leaves no needless cut" {
     rings = random_solid(edit rng, 1 + rng.below(4), 10 + rng.below(30), grid)
     points = rings.flatten()
     solid = Solid.with_holes(points, rings.map(ring => ring.size))
-    for limit in limits { expect_sound(rings, limit, split_quickly(solid, limit)) }
+    for limit in limits {
+      expect_sound(rings, limit, split_quickly(solid, limit else Int.max_value()))
+    }
   }
 }
 
@@ -34,10 +27,10 @@ test "no split that keeps some ties of the thorough mode's has fewer pieces" {
     points = rings.flatten()
     solid = Solid.with_holes(points, rings.map(ring => ring.size))
     for limit in limits {
-      answer = split_thoroughly(solid, limit)
+      most: Int = limit else Int.max_value()
+      answer = split_thoroughly(solid, most)
       expect_sound(rings, limit, answer)
-      expect answer.pieces.size <= split_quickly(solid, limit).pieces.size
-      expect solid_model.is_best_for_some_ties(rings, limit, answer)
+      expect_thorough_promise(rings, limit, answer, split_quickly(solid, most))
     }
   }
 }
@@ -51,14 +44,14 @@ test "with one hole, the thorough mode gives the fewest pieces" {
     points = rings.flatten()
     solid = Solid.with_holes(points, rings.map(ring => ring.size))
     for limit in limits {
-      answer = split_thoroughly(solid, limit)
+      most: Int = limit else Int.max_value()
+      answer = split_thoroughly(solid, most)
       expect_sound(rings, limit, answer)
-      fewest = solid_model.Puzzle(rings, limit).fewest_pieces()
-      expect answer.pieces.size == fewest
+      expect_thorough_promise(rings, limit, answer, split_quickly(solid, most))
 
       // A split often has no need of the search, so this tries it on every solid.
-      expect split_keeping(solid, limit, [best_tie(solid, limit)]).pieces.size == fewest
-      expect thorough.fewest_conceivable_cuts(solid, limit) <= fewest
+      expect searched_pieces(rings, most) == answer.pieces.size
+      expect thorough.fewest_conceivable_cuts(solid, most) <= answer.pieces.size
     }
   }
 }

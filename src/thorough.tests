@@ -1,10 +1,11 @@
 import random
+import /tests/checks { limits }
 import /tests/model
 import /tests/shapes { all_polygons, dented_bowl, random_polygon, with_straight_corners }
 
 // A split often has no need of the search, so this tries it on every polygon.
 test "the search finds the fewest cuts, which are no fewer than the bound" {
-  limit = each(3, 4, 5, 6, 8, 100)
+  limit: Int = each(limits) else Int.max_value()
   var rng = random.new(7), polygons = all_polygons(3, 3)
   for _ in 0..200 {
     plain = random_polygon(edit rng, 3 + rng.below(4), 4)

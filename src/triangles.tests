@@ -1,11 +1,11 @@
 import random
-import /tests/model
+import /tests/checks { expect_tiling }
 import /tests/shapes { all_polygons, outline, random_polygon }
 
 fn expect_triangulated(points: [geometry.Point]) {
   triangles = triangulate(Solid(points))
   expect triangles.size == points.size - 2
-  model.expect_tiling([points], triangles.map(triangle => triangle.corners()))
+  expect_tiling([points], triangles.map(triangle => triangle.corners()))
 }
 
 fn Triangle.corners(self) -> List<Int> { [@low, @middle, @high] }

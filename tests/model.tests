@@ -165,28 +165,6 @@ pub fn edge_of(rings: [List<Point>]) -> List<(Int, Int)> {
   sides_of_rings(rings).map(((a, b)) => if is_turned[a] { (b, a) } else { (a, b) })
 }
 
-// Expects convex pieces that cover the solid once. They do if they all run the same way, and their
-// sides cancel in pairs to leave just the solid's.
-pub fn expect_tiling(rings: [List<Point>], pieces: [List<Int>]) {
-  points = rings.flatten()
-  winding = area(rings[0]).sign()
-  shapes = pieces.map(piece => piece.map(i => points[i]))
-  for shape in shapes {
-    expect area(shape).sign() == winding and is_convex(shape, List.filled_by(shape.size, i => i))
-  }
-
-  expect shapes.sum(shape => area(shape).abs())
-    == area(rings[0]).abs() - rings[1..].sum(hole => area(hole).abs())
-
-  sides = pieces.flat_map(piece => sides_of(piece))
-  edge = edge_of(rings)
-  expect Set.of(sides).size == sides.size
-  expect edge.all(side => sides.has(side))
-  for (a, b) in sides {
-    expect edge.has((a, b)) or (sides.has((b, a)) and is_cut(rings, a, b))
-  }
-}
-
 // Tries every piece that could stand on each diagonal, with the best split of what's beyond it.
 pub fn fewest_pieces(points: [Point], limit: Int) -> Int {
   var fewest = Map<(Int, Int), Int>()

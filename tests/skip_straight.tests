@@ -2,10 +2,9 @@ import convex {
   BadHole, CornerLimit, Cut, Mode, NotSimple, Partition, Point, split, split_with_holes,
 }
 import random
-import ./audit
+import ./checks { expect_thorough_promise, limits, sound_split }
 import ./model
 import ./shapes { outline, square, window, with_straight_corners }
-import ./solid_model
 
 fn ends_of_cuts(answer: Partition) -> List<(Int, Int)> {
   answer.cuts.map(cut => (cut.from, cut.to)).sorted()
@@ -137,7 +136,7 @@ fn dropped(rings: [List<Point>]) -> (List<List<Point>>, List<Int>) {
 
 // Expects just the split of the dropped rings, and all that both modes promise of it. Returns it as
 // those rings number it.
-fn sound_split(rings: [List<Point>], mode: Mode, limit: CornerLimit?) -> Partition {
+fn split_as_if_dropped(rings: [List<Point>], mode: Mode, limit: CornerLimit?) -> Partition {
   answer = split_with_holes(rings[0], rings[1..], mode, limit, skip_straight: true)
   points = rings.flatten()
   expect answer.pieces.sum(piece => model.area(piece.map(i => points[i])).abs())
@@ -151,9 +150,7 @@ fn sound_split(rings: [List<Point>], mode: Mode, limit: CornerLimit?) -> Partiti
     }),
   }
 
-  expect by_hand == split_with_holes(plain[0], plain[1..], mode, limit)
-  model.expect_tiling(plain, by_hand.pieces)
-  expect audit.find_flaw(plain[0], limit else points.size, by_hand, holes: plain[1..]) is none
+  expect by_hand == sound_split(plain, mode, limit)
   by_hand
 }
 
@@ -161,13 +158,11 @@ fn position_in(kept: [Int], corner: Int) -> Int {
   kept.find(corner) else panic("the answer names a skipped corner")
 }
 
-const limits: List<CornerLimit?> = [none, 3, 4, 5, 6, 8]
-
 fn expect_rules(corners: [Point]) {
   plain = dropped([corners]).0[0]
   for limit in limits {
-    fewest = sound_split([corners], :thorough, limit).pieces.size
-    expect fewest <= sound_split([corners], :quick, limit).pieces.size
+    fewest = split_as_if_dropped([corners], :thorough, limit).pieces.size
+    expect fewest <= split_as_if_dropped([corners], :quick, limit).pieces.size
     expect fewest == model.fewest_pieces_by_table(plain, limit)
   }
 }
@@ -205,15 +200,9 @@ test "with holes, the thorough mode keeps its promise among the kept corners" {
   var rng = random.new(22)
   for _ in 0..40 {
     rings = solid_with_straight_corners(edit rng)
-    plain = dropped(rings).0
-    most: Int = limit else Int.max_value()
-    answer = sound_split(rings, :thorough, limit)
-    expect answer.pieces.size <= sound_split(rings, :quick, limit).pieces.size
-    if rings.size == 2 {
-      expect answer.pieces.size == solid_model.Puzzle(plain, most).fewest_pieces()
-    } else {
-      expect solid_model.is_best_for_some_ties(plain, most, answer)
-    }
+    thoroughly = split_as_if_dropped(rings, :thorough, limit)
+    quickly = split_as_if_dropped(rings, :quick, limit)
+    expect_thorough_promise(dropped(rings).0, limit, thoroughly, quickly)
   }
 }
 

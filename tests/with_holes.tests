@@ -1,17 +1,9 @@
 import convex { BadHole, CornerLimit, Mode, NotSimple, Partition, Point, split, split_with_holes }
 import random
-import ./audit
+import ./checks { expect_thorough_promise, limits, sound_split }
 import ./model
 import ./shapes { outline, square, window }
 import ./solid_model
-
-// Expects all that both modes promise.
-fn sound_split(rings: [List<Point>], mode: Mode, limit: CornerLimit? = none) -> Partition {
-  answer = split_with_holes(rings[0], rings[1..], mode, limit)
-  model.expect_tiling(rings, answer.pieces)
-  expect audit.find_flaw(rings[0], limit else Int.max_value(), answer, holes: rings[1..]) is none
-  answer
-}
 
 fn counts(answer: Partition) -> (Int, Int) { (answer.pieces.size, answer.cuts.size) }
 
@@ -155,8 +147,6 @@ test "an empty list of holes changes nothing" {
   expect answer.cuts.map(cut => (cut.from, cut.to)) == [(1, 3)]
 }
 
-const limits: List<CornerLimit?> = [none, 3, 4, 5, 6, 8]
-
 type Kind = straight_cornered | bowl | pillars
 
 fn small_solid(edit rng: random.Rng, kind: Kind) -> List<List<Point>> {
@@ -178,14 +168,8 @@ test "the thorough mode keeps its promise where corners line up or all see each 
   var rng = random.new(18)
   for _ in 0..30 {
     rings = small_solid(edit rng, kind)
-    most: Int = limit else Int.max_value()
-    answer = sound_split(rings, :thorough, limit)
-    expect answer.pieces.size <= sound_split(rings, :quick, limit).pieces.size
-    if rings.size == 2 {
-      expect answer.pieces.size == solid_model.Puzzle(rings, most).fewest_pieces()
-    } else {
-      expect solid_model.is_best_for_some_ties(rings, most, answer)
-    }
+    thoroughly = sound_split(rings, :thorough, limit)
+    expect_thorough_promise(rings, limit, thoroughly, sound_split(rings, :quick, limit))
   }
 }
 
