@@ -5,27 +5,16 @@ import convex { CornerLimit, Partition, Point }
 import random
 import tasks
 import /bench/holed_shapes { tiled_frame, tiled_room, turned, walled, wheel }
-import /tests/audit
+import ./checks { audited_split, expect_pieces }
 
 // This leaves room for a slow machine.
 const time_allowed = 10s
 
 fn timely_split(name: Str, rings: [List<Point>], limit: CornerLimit? = none) -> Partition {
-  (corners, holes) = (rings[0], rings[1..])
-  answer = tasks.isolated(limits: tasks.Limits { cpu: :total(time_allowed) }, () => {
-    convex.split_with_holes(corners, holes, :thorough, limit)
+  tasks.isolated(limits: tasks.Limits { cpu: :total(time_allowed) }, () => {
+    audited_split(name, rings, :thorough, limit)
   }) catch tasks.StopReport(report) {
     panic("{name} was stopped: {report}")
-  }
-
-  flaw = audit.find_flaw(corners, limit else Int.max_value(), answer, holes) else return answer
-  panic("{name}: {flaw.name}")
-}
-
-fn expect_pieces(expected: Int, name: Str, rings: [List<Point>], limit: CornerLimit? = none) {
-  answer = timely_split(name, rings, limit)
-  if (answer.pieces.size, answer.cuts.size) != (expected, expected) {
-    panic("{name} has {answer.pieces.size} pieces and {answer.cuts.size} cuts, not {expected}")
   }
 }
 
@@ -40,22 +29,19 @@ fn split_drawn_solids() {
     rings = walled(edit rng, 1000, grid: if draw % 2 == 0 { 8 } else { 1000 })
     fewest = timely_split("solid {draw}", rings).pieces.size
     limit = CornerLimit.of(rings.sum(ring => ring.size))
-    expect_pieces(fewest, "solid {draw}, turned", turned(edit rng, rings), limit)
+    expect_pieces(fewest, timely_split("solid {draw}, turned", turned(edit rng, rings), limit))
   }
 }
 
 fn main() {
   split_drawn_solids()
-  expect_pieces(4, "the frame", tiled_frame())
-  expect_pieces(4, "the frame under a limit", tiled_frame(), limit: 960)
-  expect_pieces(4, "the room with a pillar in its middle", tiled_room(50, 50))
-  expect_pieces(5, "the room with a pillar in a wing", tiled_room(150, 25))
-  expect_pieces(5, "the same room, mirrored", mirrored(tiled_room(150, 25)))
-  expect_pieces(4, "the wheel", wheel())
+  expect_pieces(4, timely_split("the frame", tiled_frame()))
+  expect_pieces(4, timely_split("the frame under a limit", tiled_frame(), limit: 960))
+  expect_pieces(4, timely_split("the room with a pillar in its middle", tiled_room(50, 50)))
+  expect_pieces(5, timely_split("the room with a pillar in a wing", tiled_room(150, 25)))
+  expect_pieces(5, timely_split("the same room, mirrored", mirrored(tiled_room(150, 25))))
+  expect_pieces(4, timely_split("the wheel", wheel()))
 
-  for rings in [tiled_room(50, 50), wheel()] {
-    if convex.split_with_holes(rings[0], rings[1..], :quick).pieces.size != 5 {
-      panic("the quick mode's answer has changed")
-    }
-  }
+  expect_pieces(5, audited_split("the room", tiled_room(50, 50), :quick))
+  expect_pieces(5, audited_split("the wheel", wheel(), :quick))
 }

@@ -2,7 +2,7 @@
 
 import convex { CornerLimit, Point }
 import /bench/large_shapes { Shape }
-import /tests/audit
+import ./checks { audited_split, expect_pieces }
 
 // Two convex lobes of 502 corners each, which share the two dents at the waist.
 fn peanut() -> List<Point> {
@@ -11,15 +11,12 @@ fn peanut() -> List<Point> {
   right + right.map(corner => Point { x: -corner.x, y: -corner.y })
 }
 
-fn expect_search_to_find(expected: Int, corners: [Point], limit: CornerLimit?) {
+fn expect_search_to_find(expected: Int, name: Str, corners: [Point], limit: CornerLimit?) {
   if convex.split(corners, :quick, limit).pieces.size <= expected {
     panic("the quick mode does as well, so this no longer tests the search")
   }
 
-  answer = convex.split(corners, :thorough, limit)
-  Console.print("{corners.size} corners: {answer.pieces.size} pieces")
-  if audit.find_flaw(corners, limit else corners.size, answer) is some(flaw) { panic(flaw.name) }
-  if answer.pieces.size != expected { panic("expected {expected} pieces") }
+  expect_pieces(expected, audited_split(name, [corners], :thorough, limit))
 }
 
 fn main() {
@@ -27,11 +24,11 @@ fn main() {
   // corner gives the search other spans.
   bowl = Shape.dented_bowl.corners(200)
   for corners in [bowl, bowl.reversed(), bowl[70..] + bowl[..70], bowl[141..] + bowl[..141]] {
-    expect_search_to_find(50, corners, limit: 6)
+    expect_search_to_find(50, "a dented bowl", corners, limit: 6)
   }
 
   // One cut mends both dents. Each lobe is 500 triangles' worth, and 102 corners hold 100.
-  expect_search_to_find(2, peanut(), limit: none)
-  expect_search_to_find(2, peanut(), limit: 502)
-  expect_search_to_find(10, peanut(), limit: 102)
+  expect_search_to_find(2, "the peanut", peanut(), limit: none)
+  expect_search_to_find(2, "the peanut", peanut(), limit: 502)
+  expect_search_to_find(10, "the peanut", peanut(), limit: 102)
 }

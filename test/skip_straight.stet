@@ -1,7 +1,9 @@
 // Skips the straight corners of shapes that are too large for the other tests.
 
-import convex { Mode, NotSimple, Partition, Point }
+import convex { Mode, Partition, Point }
 import /bench/large_shapes { Shape, tiled_square }
+import /tests/verdict { verdict }
+import ./checks { expect_refusal }
 
 fn main() {
   room = tiled_square(0, 250_000)
@@ -33,10 +35,8 @@ fn main() {
 
   // The pillar's first corner is moved onto a straight corner of the room.
   touching = [room[50_000]] + pillar[1..]
-  _ = convex.split_with_holes(room, [touching], :thorough, skip_straight: true) catch NotSimple(e) {
-    if e != :repeated_corner(50_000, 1_000_000) { panic("the shape doesn't have that fault") }
-    return
-  }
-
-  panic("a hole that touches the outline was accepted")
+  expect_refusal(
+    :not_simple(:repeated_corner(50_000, 1_000_000)),
+    verdict([room, touching], :thorough, skip_straight: true),
+  )
 }

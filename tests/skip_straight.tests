@@ -5,6 +5,7 @@ import random
 import ./checks { expect_thorough_promise, limits, sound_split }
 import ./model
 import ./shapes { outline, square, window, with_straight_corners }
+import ./verdict { Verdict, verdict }
 
 fn ends_of_cuts(answer: Partition) -> List<(Int, Int)> {
   answer.cuts.map(cut => (cut.from, cut.to)).sorted()
@@ -204,19 +205,6 @@ test "with holes, the thorough mode keeps its promise among the kept corners" {
     quickly = split_as_if_dropped(rings, :quick, limit)
     expect_thorough_promise(dropped(rings).0, limit, thoroughly, quickly)
   }
-}
-
-type Verdict = accepted | not_simple(NotSimple) | bad_hole(BadHole)
-
-fn verdict(rings: [List<Point>], skip_straight: Bool) -> Verdict {
-  _ = split_with_holes(rings[0], rings[1..], :quick, none, skip_straight) catch e {
-    return match e {
-      NotSimple(fault) => :not_simple(fault)
-      BadHole(fault) => :bad_hole(fault)
-    }
-  }
-
-  :accepted
 }
 
 test "skipping changes no verdict on any outline of up to 6 corners on a 3 by 3 grid" {
