@@ -1,7 +1,9 @@
 import random
+import /shapes/basic { all_polygons, outline }
+import /shapes/drawn { dented_bowl, random_polygon, with_straight_corners }
+import /shapes/large
 import ./tests/checks { expect_sound, limits }
 import ./tests/model
-import ./tests/shapes { all_polygons, dented_bowl, outline, random_polygon, with_straight_corners }
 
 const hexagon = outline([(1, 0), (3, 0), (4, 2), (3, 4), (1, 4), (0, 2)])
 
@@ -90,7 +92,7 @@ test "the rules hold for polygons that are nearly convex" {
 test "the rules hold under every limit, up to the polygon's own size" {
   set_time_limit(120s)
   var rng = random.new(each(0..20))
-  corners = shapes.chipped_bowl(edit rng, 20 + rng.below(10))
+  corners = drawn.chipped_bowl(edit rng, 20 + rng.below(10))
   for limit in 3..=corners.size { expect_rules(corners, limit, is_exhaustive: false) }
 }
 
@@ -105,7 +107,7 @@ test "the thorough mode finds the fewest pieces when a roomy limit only just all
 
 // The search has 31 equally good ways to start the spike's piece, and only one can be finished.
 test "the thorough mode finds the one corner that lets every piece have four" {
-  corners = shapes.bowl_with_spike(30, aimed_from: 2 * each(0..=30))
+  corners = large.bowl_with_spike(30, aimed_from: 2 * each(0..=30))
   answer = split(corners, :thorough, max_corners: 4)
   expect_sound([corners], 4, answer)
   expect answer.pieces.all(piece => piece.size == 4)
@@ -117,12 +119,12 @@ test "the rules hold for polygons of some 300 corners" {
   set_time_limit(120s)
   var rng = random.new(10)
   corners = match each(LargeShape.all) {
-    :low_cave => shapes.cave(edit rng, 300, 2)
-    :high_cave => shapes.cave(edit rng, 300, 30)
-    :bowls => shapes.row_of_bowls(edit rng, 12, 25)
-    :winding => shapes.untangled(edit rng, 300)
+    :low_cave => drawn.cave(edit rng, 300, 2)
+    :high_cave => drawn.cave(edit rng, 300, 30)
+    :bowls => drawn.row_of_bowls(edit rng, 12, 25)
+    :winding => drawn.untangled(edit rng, 300)
     :straight_cornered => {
-      plain = shapes.untangled(edit rng, 120)
+      plain = drawn.untangled(edit rng, 120)
       with_straight_corners(edit rng, plain)
     }
   }

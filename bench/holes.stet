@@ -2,9 +2,8 @@
 
 import convex { CornerLimit, Mode, Point }
 import random
-import ./holed_shapes {
-  HoleShape, grille, pillars, sprite, tiled_frame, tiled_room, walled, washer, wheel,
-}
+import /shapes/drawn { walled }
+import /shapes/holed { HoleShape, grille, pillars, sprite, tiled_frame, tiled_room, washer, wheel }
 
 fn time(name: Str, rings: [List<Point>], mode: Mode, limit: CornerLimit?) {
   started = Clock.monotonic()

@@ -1,7 +1,7 @@
 // Times one split of a large polygon. The arguments are SHAPE CORNERS MODE [LIMIT].
 
 import convex { CornerLimit, Mode }
-import ./large_shapes { Shape }
+import /shapes/large { Shape }
 
 data Job { shape: Shape, size: Size, mode: Mode, limit: CornerLimit? }
 

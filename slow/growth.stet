@@ -3,8 +3,8 @@
 // `stet build slow/growth.stet -o tmp/growth && tmp/growth`.
 
 import convex { Point }
-import /bench/holed_shapes { grille, pillars }
-import /bench/large_shapes { Shape, tiled_square }
+import /shapes/holed { grille, pillars }
+import /shapes/large { Shape, tiled_square }
 
 fn ms_per_million(shape: Shape, millions: Int) -> Int {
   corners = shape.corners(millions * 1_000_000)

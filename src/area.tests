@@ -1,4 +1,4 @@
-import /tests/shapes { outline }
+import /shapes/basic { outline }
 
 test "the way round is exact, though the area is too large for an i128" {
   (low, high) = (Int.min_value(), Int.max_value())

@@ -1,7 +1,7 @@
 import random
-import /bench/holed_shapes { turned, walled }
+import /shapes/basic { outline }
+import /shapes/drawn { random_solid, turned, walled }
 import /tests/checks { expect_sound, expect_thorough_promise, limits }
-import /tests/shapes { random_solid }
 import ./geometry { Point }
 
 test "the quick mode tiles random solids, and leaves no needless cut" {
@@ -127,9 +127,9 @@ fn searched_pieces(rings: [List<Point>], limit: Int) -> Int {
 }
 
 test "the thorough mode searches again when a better split has other ties" {
-  points = shapes.outline([(3, 6), (8, 8), (6, 1), (2, 2)])
-    + shapes.outline([(3, 4), (4, 5), (3, 3)])
-    + shapes.outline([(5, 5), (7, 7), (6, 7)])
+  points = outline([(3, 6), (8, 8), (6, 1), (2, 2)])
+    + outline([(3, 4), (4, 5), (3, 3)])
+    + outline([(5, 5), (7, 7), (6, 7)])
   solid = Solid.with_holes(points, [4, 3, 3])
   expect split_keeping(solid, 10, ties.among(solid, split_quickly(solid, 10).cuts)).pieces.size == 7
   expect split_thoroughly(solid, 10).pieces.size == 6

@@ -1,9 +1,9 @@
 import sim
 import tasks
-import /tests/shapes
+import /shapes/basic { outline }
 
 // The dent is at corner 1, so only the cut from there to corner 3 is inside.
-const dart = shapes.outline([(0, 0), (2, 1), (4, 0), (2, 4)])
+const dart = outline([(0, 0), (2, 1), (4, 0), (2, 4)])
 
 fn passes_the_check(corners: [(Int, Int, Int)]) -> Bool {
   polygon = Solid(dart).polygon

@@ -1,4 +1,4 @@
-import /tests/shapes { outline }
+import /shapes/basic { outline }
 
 fn kept_of(pairs: [(Int, Int)]) -> List<Int> { Kept(outline(pairs), [pairs.size]).indexes }
 

@@ -1,6 +1,7 @@
 import random
+import /shapes/basic { outline }
+import /shapes/drawn { ragged_comb, random_point, random_polygon }
 import /tests/model
-import /tests/shapes { outline, ragged_comb, random_point, random_polygon }
 
 fn sweep_one(points: [Point], block_size: BlockSize = 128) -> List<Stop> {
   sweep(points, Rings([points.size]), block_size)
@@ -72,7 +73,7 @@ test "a polygon with holes is judged rightly, before and after one of its corner
   grid = each(7, 12, 1000)
   var rng = random.new(12)
   for _ in 0..100 {
-    rings = shapes.random_solid(edit rng, 1 + rng.below(3), 20, grid)
+    rings = drawn.random_solid(edit rng, 1 + rng.below(3), 20, grid)
     expect are_judged_rightly(rings)
     for ring, corners in rings {
       for corner in 0..corners.size {

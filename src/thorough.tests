@@ -1,7 +1,8 @@
 import random
+import /shapes/basic { all_polygons }
+import /shapes/drawn { dented_bowl, random_polygon, with_straight_corners }
 import /tests/checks { limits }
 import /tests/model
-import /tests/shapes { all_polygons, dented_bowl, random_polygon, with_straight_corners }
 
 // A split often has no need of the search, so this tries it on every polygon.
 test "the search finds the fewest cuts, which are no fewer than the bound" {

@@ -1,4 +1,4 @@
-import /tests/shapes { outline, square }
+import /shapes/basic { outline, square }
 
 test "ties that share a corner are followed in the order that they fan out" {
   points =

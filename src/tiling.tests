@@ -1,6 +1,6 @@
 import sim
 import tasks
-import /tests/shapes { square, window }
+import /shapes/basic { square, window }
 
 const frame: List<List<Int>> = [[0, 1, 5, 4], [1, 2, 6, 5], [2, 3, 7, 6], [0, 4, 7, 3]]
 

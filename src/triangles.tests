@@ -1,6 +1,7 @@
 import random
+import /shapes/basic { all_polygons, outline }
+import /shapes/drawn { random_polygon }
 import /tests/checks { expect_tiling }
-import /tests/shapes { all_polygons, outline, random_polygon }
 
 fn expect_triangulated(points: [geometry.Point]) {
   triangles = triangulate(Solid(points))

@@ -4,7 +4,8 @@
 import convex { CornerLimit, Partition, Point }
 import random
 import tasks
-import /bench/holed_shapes { tiled_frame, tiled_room, turned, walled, wheel }
+import /shapes/drawn { turned, walled }
+import /shapes/holed { tiled_frame, tiled_room, wheel }
 import ./checks { audited_split, expect_pieces }
 
 // This leaves room for a slow machine.

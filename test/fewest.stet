@@ -1,7 +1,7 @@
 // Checks the thorough mode's count on polygons that are too slow for the models.
 
 import convex { CornerLimit, Point }
-import /bench/large_shapes { Shape }
+import /shapes/large { Shape }
 import ./checks { audited_split, expect_pieces }
 
 // Two convex lobes of 502 corners each, which share the two dents at the waist.

@@ -1,7 +1,7 @@
 // Splits solids that are too large for the other tests, and checks every piece and cut.
 
 import convex { Point }
-import /bench/holed_shapes { grille, pillars, sprite }
+import /shapes/holed { grille, pillars, sprite }
 import /tests/verdict { verdict }
 import ./checks { audited_split, expect_pieces, expect_refusal }
 

@@ -1,7 +1,7 @@
 // Splits polygons that are too large for the other tests, and checks every piece and cut.
 
 import convex { CornerLimit, Mode, NotSimple, Partition, Point }
-import /bench/large_shapes { Shape }
+import /shapes/large { Shape }
 import /tests/verdict { verdict }
 import ./checks { audited_split, expect_pieces, expect_refusal }
 

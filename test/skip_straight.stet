@@ -1,7 +1,7 @@
 // Skips the straight corners of shapes that are too large for the other tests.
 
 import convex { Mode, Partition, Point }
-import /bench/large_shapes { Shape, tiled_square }
+import /shapes/large { Shape, tiled_square }
 import /tests/verdict { verdict }
 import ./checks { expect_refusal }
 

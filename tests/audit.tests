@@ -1,5 +1,5 @@
+import /shapes/basic { outline, window }
 import /src/partition { Cut }
-import ./shapes { outline, window }
 
 const dart = outline([(0, 0), (2, 1), (4, 0), (2, 4)])
 const square = outline([(0, 0), (1, 0), (1, 1), (0, 1)])
@@ -22,7 +22,7 @@ test find_flaw {
 }
 
 fn flaw_in_frame(pieces: [List<Int>], cuts: [Cut]) -> Flaw? {
-  find_flaw(shapes.square, 4, Partition { pieces, cuts }, holes: [window])
+  find_flaw(basic.square, 4, Partition { pieces, cuts }, holes: [window])
 }
 
 test "a hole has to be left uncovered, and a piece beside it has to start at its lowest corner" {

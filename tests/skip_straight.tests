@@ -2,9 +2,10 @@ import convex {
   BadHole, CornerLimit, Cut, Mode, NotSimple, Partition, Point, split, split_with_holes,
 }
 import random
+import /shapes/basic { outline, square, window }
+import /shapes/drawn { with_straight_corners }
 import ./checks { expect_thorough_promise, limits, sound_split }
 import ./model
-import ./shapes { outline, square, window, with_straight_corners }
 import ./verdict { Verdict, verdict }
 
 fn ends_of_cuts(answer: Partition) -> List<(Int, Int)> {
@@ -170,7 +171,7 @@ fn expect_rules(corners: [Point]) {
 
 test "the rules hold for every polygon on a 3 by 3 grid, wherever it starts" {
   set_time_limit(120s)
-  for corners in shapes.all_polygons(3, 3) {
+  for corners in basic.all_polygons(3, 3) {
     for first in 0..corners.size { expect_rules(corners[first..] + corners[..first]) }
   }
 }
@@ -178,8 +179,8 @@ test "the rules hold for every polygon on a 3 by 3 grid, wherever it starts" {
 test "the rules hold for tile maps, and for random polygons with straight corners" {
   var rng = random.new(21)
   for _ in 0..100 {
-    expect_rules(shapes.tile_outline(edit rng, 1 + rng.below(12)))
-    plain = shapes.random_polygon(edit rng, 3 + rng.below(12), 7)
+    expect_rules(drawn.tile_outline(edit rng, 1 + rng.below(12)))
+    plain = drawn.random_polygon(edit rng, 3 + rng.below(12), 7)
     expect_rules(with_straight_corners(edit rng, plain))
   }
 }
@@ -187,9 +188,9 @@ test "the rules hold for tile maps, and for random polygons with straight corner
 fn solid_with_straight_corners(edit rng: random.Rng) -> List<List<Point>> {
   holes = 1 + rng.below(3)
   plain = if rng.below(2) == 0 {
-    shapes.room_with_pillars(edit rng, min(holes, 2))
+    drawn.room_with_pillars(edit rng, min(holes, 2))
   } else {
-    shapes.random_solid(edit rng, holes, 12, 9)
+    drawn.random_solid(edit rng, holes, 12, 9)
   }
 
   plain.map(ring => with_straight_corners(edit rng, ring))
@@ -222,7 +223,7 @@ test "skipping changes no verdict on a solid, once a corner or a whole ring has 
     rings = solid_with_straight_corners(edit rng)
     for ring, corners in rings {
       for corner in 0..corners.size {
-        step = shapes.random_point(edit rng, 25)
+        step = drawn.random_point(edit rng, 25)
         var nudged = copy rings, shifted = copy rings
         shifted[ring] = corners.map(p => Point { x: p.x + step.x, y: p.y + step.y })
         nudged[ring][corner] = shifted[ring][corner]

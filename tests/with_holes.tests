@@ -1,8 +1,9 @@
 import convex { BadHole, CornerLimit, Mode, NotSimple, Partition, Point, split, split_with_holes }
 import random
+import /shapes/basic { outline, square, window }
+import /shapes/drawn
 import ./checks { expect_thorough_promise, limits, sound_split }
 import ./model
-import ./shapes { outline, square, window }
 import ./solid_model
 
 fn counts(answer: Partition) -> (Int, Int) { (answer.pieces.size, answer.cuts.size) }
@@ -151,11 +152,11 @@ type Kind = straight_cornered | bowl | pillars
 
 fn small_solid(edit rng: random.Rng, kind: Kind) -> List<List<Point>> {
   match kind {
-    :bowl => shapes.bowl_with_hole(edit rng, 6 + rng.below(4))
-    :pillars => shapes.room_with_pillars(edit rng, 1 + rng.below(2))
+    :bowl => drawn.bowl_with_hole(edit rng, 6 + rng.below(4))
+    :pillars => drawn.room_with_pillars(edit rng, 1 + rng.below(2))
     :straight_cornered => loop {
-      plain = shapes.random_solid(edit rng, 1 + rng.below(2), 7, 6)
-      rings = plain.map(ring => shapes.with_straight_corners(edit rng, ring))
+      plain = drawn.random_solid(edit rng, 1 + rng.below(2), 7, 6)
+      rings = plain.map(ring => drawn.with_straight_corners(edit rng, ring))
       if rings.sum(ring => ring.size) <= 16 { return rings }
     }
   }
@@ -178,8 +179,8 @@ test "both modes are sound among many holes" {
   limit = each(limits)
   var rng = random.new(19)
   for _ in 0..40 {
-    room = shapes.room_with_pillars(edit rng, 3 + rng.below(14))
-    for rings in [room, shapes.random_solid(edit rng, 3 + rng.below(4), 50, 20)] {
+    room = drawn.room_with_pillars(edit rng, 3 + rng.below(14))
+    for rings in [room, drawn.random_solid(edit rng, 3 + rng.below(4), 50, 20)] {
       expect sound_split(rings, :thorough, limit).pieces.size
         <= sound_split(rings, :quick, limit).pieces.size
     }
@@ -192,8 +193,8 @@ test "with one hole, turning a solid doesn't change the fewest pieces" {
   limit = each(limits)
   var rng = random.new(20)
   for _ in 0..15 {
-    bowl = shapes.bowl_with_hole(edit rng, 20 + rng.below(20))
-    for rings in [bowl, shapes.random_solid(edit rng, 1, 40, 16)] {
+    bowl = drawn.bowl_with_hole(edit rng, 20 + rng.below(20))
+    for rings in [bowl, drawn.random_solid(edit rng, 1, 40, 16)] {
       fewest = sound_split(rings, :thorough, limit).pieces.size
       var turned = copy rings
       for _ in 0..3 {
@@ -209,7 +210,7 @@ test "stretching a solid across all of Int's range doesn't change its pieces" (
   mode: Mode,
 ) {
   var rng = random.new(seed)
-  rings = shapes.random_solid(edit rng, 1 + rng.below(3), 20, 9)
+  rings = drawn.random_solid(edit rng, 1 + rng.below(3), 20, 9)
   scale = Int.max_value() / 4
   stretched = rings.map(ring => ring.map(p => Point { x: p.x * scale, y: p.y * scale }))
   expect split_with_holes(stretched[0], stretched[1..], mode) == sound_split(rings, mode)

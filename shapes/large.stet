@@ -33,6 +33,15 @@ fn corner_of(shape: Shape, index: Int, size: Int, edit rng: random.Rng) -> Point
   }
 }
 
+// A bowl of `2 * radius + 1` corners, with a thin spike in its lid. Of the bowl's corners, the
+// spike's tip can only see the one that it's aimed from, counting from the left.
+pub fn bowl_with_spike(radius: Int, aimed_from: Int) -> List<Point> {
+  bowl = List.filled_by(2 * radius + 1, i => i - radius).map(x => Point { x: 99 * x, y: x * x })
+  lid = radius * radius + 1
+  tip = Point { x: -bowl[aimed_from].x, y: 2 * lid - bowl[aimed_from].y }
+  [Point { x: -1, y: lid }] + bowl + [Point { x: 1, y: lid }, tip]
+}
+
 // A square with a corner at every unit, which runs counterclockwise from (low, low).
 pub fn tiled_square(low: Int, side: Int) -> List<Point> {
   high = low + side

@@ -1,13 +1,9 @@
-// Outlines for the tests.
+// Random shapes, which a seed repeats. A solid is an outline, and then its holes.
 
+import convex { Point }
 import random
-import /src/geometry { Point }
-import ./model
-
-pub fn outline(pairs: [(Int, Int)]) -> List<Point> { pairs.map(((x, y)) => Point { x, y }) }
-
-pub const square = outline([(0, 0), (9, 0), (9, 9), (0, 9)])
-pub const window = outline([(3, 3), (6, 3), (6, 6), (3, 6)])
+import /tests/model
+import ./basic { polar, square }
 
 // Grows a simple polygon of at most `size` corners, which may run either way round. On a small
 // grid, many of them line up.
@@ -88,22 +84,6 @@ pub fn random_point(edit rng: random.Rng, grid: Int) -> Point {
   Point { x: rng.below(grid) - grid / 2, y: rng.below(grid) - grid / 2 }
 }
 
-// Every simple polygon on a grid, in both directions, starting from its first corner in the grid.
-pub fn all_polygons(width: Int, height: Int) -> List<List<Point>> {
-  grid = List.filled_by(width * height, i => Point { x: i / height, y: i % height })
-  var found = List<List<Point>>()
-  var paths: List<List<Point>> = grid.map(point => List.filled(1, point))
-  while paths.pop() is some(path) {
-    for point in grid {
-      if path[0] < point and not path.has(point) { paths.push(path + [point]) }
-    }
-
-    if model.is_simple(path) { found.push(path) }
-  }
-
-  found
-}
-
 // Enlarges a polygon, adds up to three straight corners to each side, and starts it anywhere.
 pub fn with_straight_corners(edit rng: random.Rng, points: [Point]) -> List<Point> {
   var corners = List<Point>()
@@ -157,15 +137,6 @@ pub fn chipped_bowl(edit rng: random.Rng, size: Int) -> List<Point> {
   tail + corners
 }
 
-// A bowl of `2 * radius + 1` corners, with a thin spike in its lid. Of the bowl's corners, the
-// spike's tip can only see the one that it's aimed from, counting from the left.
-pub fn bowl_with_spike(radius: Int, aimed_from: Int) -> List<Point> {
-  bowl = List.filled_by(2 * radius + 1, i => i - radius).map(x => Point { x: 99 * x, y: x * x })
-  lid = radius * radius + 1
-  tip = Point { x: -bowl[aimed_from].x, y: 2 * lid - bowl[aimed_from].y }
-  [Point { x: -1, y: lid }] + bowl + [Point { x: 1, y: lid }, tip]
-}
-
 // A comb with teeth of random lengths, which point right. A vertical line through its middle
 // crosses every side but one.
 pub fn ragged_comb(edit rng: random.Rng, teeth: Int) -> List<Point> {
@@ -210,4 +181,79 @@ pub fn untangled(edit rng: random.Rng, size: Int) -> List<Point> {
   }
 
   points
+}
+
+// Draws a solid with one hole, a dozen dents or fewer, and about this many corners. Each ring is a
+// few straight or rounded walls, whose ends are on a grid. If that's small, many of them line up.
+pub fn walled(edit rng: random.Rng, size: Int, grid: Int) -> List<List<Point>> {
+  loop {
+    outline = star(edit rng, 3 + rng.below(14), grid, grid / (1 + rng.below(4)))
+    hole = star(edit rng, 3 + rng.below(8), 1 + rng.below(grid / 2), 1).reversed()
+    hole_size = rng.below(size * 3 / 4)
+    rings = [with_walls(edit rng, outline, size - hole_size), with_walls(edit rng, hole, hole_size)]
+
+    // Bowed walls can turn a thin hole inside out, and then its right turns aren't its dents.
+    if doubled_area(rings[0]) <= 0 or doubled_area(rings[1]) >= 0 { continue }
+    _ = convex.split_with_holes(rings[0], rings[1..], :quick) catch _ { continue }
+    if rings.sum(ring => right_turns(ring)) <= 12 { return rings }
+  }
+}
+
+// It goes counterclockwise round the origin, unless rounding to the grid spoils that.
+fn star(edit rng: random.Rng, size: Int, outer: Int, inner: Int) -> List<Point> {
+  List.filled_by(size, i => {
+    radius = if rng.below(3) == 0 { inner + rng.below(outer - inner + 1) } else { outer }
+    polar(0.0, F64(radius), (F64(i) + 0.8 * rng.float()) / F64(size))
+  })
+}
+
+// Enlarges a ring, and spreads corners along its sides. Some sides bow out to the right, and since
+// they follow a parabola exactly, that makes no new dent between their ends.
+fn with_walls(edit rng: random.Rng, ring: [Point], size: Int) -> List<Point> {
+  scale = 4096
+  weights = ring.map(_ => (1 + rng.below(4)).pow(3))
+  var corners = List<Point>()
+  for i, from in ring {
+    to = ring[(i + 1) % ring.size]
+    (dx, dy) = (to.x - from.x, to.y - from.y)
+    bow = rng.below(2) * rng.below(16)
+    steps = max(1, size * weights[i] / weights.sum())
+    for step in 0..steps {
+      part = step * scale / steps
+      (along, out) = (16 * scale * part, bow * part * (scale - part))
+      corners.push(Point {
+        x: 16 * scale * scale * from.x + along * dx + out * dy,
+        y: 16 * scale * scale * from.y + along * dy - out * dx,
+      })
+    }
+  }
+
+  corners
+}
+
+fn doubled_area(ring: [Point]) -> i128 {
+  var area: i128 = 0
+  for i, a in ring {
+    b = ring[(i + 1) % ring.size]
+    area += i128(a.x) * b.y - i128(a.y) * b.x
+  }
+
+  area
+}
+
+// These are a ring's dents, if the solid is on its left.
+fn right_turns(ring: [Point]) -> Int {
+  List.filled_by(ring.size, i => i).count(i => {
+    (a, b, c) = (ring[i], ring[(i + 1) % ring.size], ring[(i + 2) % ring.size])
+    i128(b.x - a.x) * (c.y - a.y) < i128(b.y - a.y) * (c.x - a.x)
+  })
+}
+
+// The same solid after a quarter turn, with each ring started anywhere and run either way round.
+pub fn turned(edit rng: random.Rng, rings: [List<Point>]) -> List<List<Point>> {
+  rings.map(ring => {
+    var corners = ring.map(p => Point { x: -p.y, y: p.x })
+    corners.rotate_left(rng.below(corners.size))
+    if rng.below(2) == 0 { corners.reversed() } else { corners }
+  })
 }
