@@ -9,14 +9,12 @@ pub fn outline(pairs: [(Int, Int)]) -> List<Point> { pairs.map(((x, y)) => Point
 pub const square = outline([(0, 0), (9, 0), (9, 9), (0, 9)])
 pub const window = outline([(3, 3), (6, 3), (6, 6), (3, 6)])
 
+// It runs counterclockwise from (x, y).
 pub fn box(x: Int, y: Int, width: Int, height: Int) -> List<Point> {
-  [(0, 0), (width, 0), (width, height), (0, height)].map(((dx, dy)) => Point {
-    x: x + dx,
-    y: y + dy,
-  })
+  outline([(x, y), (x + width, y), (x + width, y + height), (x, y + height)])
 }
 
-// The ring's sides have to be level or upright.
+// Puts a corner at every unit. The ring's sides have to be level or upright.
 pub fn tiled(ring: [Point]) -> List<Point> {
   var corners = List<Point>()
   for i, from in ring {
@@ -30,10 +28,18 @@ pub fn tiled(ring: [Point]) -> List<Point> {
   corners
 }
 
-pub fn polar(middle: F64, radius: F64, turns: F64) -> Point {
-  x = (middle + radius * (turns * tau).cos()).round().to_int() else panic("a radius fits in an Int")
+// The nearest point to one on a circle, whose center is on the x axis.
+pub fn polar(radius: F64, turns: F64, center: F64 = 0.0) -> Point {
+  x = (center + radius * (turns * tau).cos()).round().to_int() else panic("a radius fits in an Int")
   y = (radius * (turns * tau).sin()).round().to_int() else panic("a radius fits in an Int")
   Point { x, y }
+}
+
+// Every list of this many points on a 3 by 3 grid, though few are simple polygons.
+pub fn all_outlines(size: Int) -> List<List<Point>> {
+  List.filled_by(9.pow(size), code => {
+    List.filled_by(size, i => Point { x: code / 9.pow(i) % 3, y: code / 9.pow(i) / 3 % 3 })
+  })
 }
 
 // Every simple polygon on a grid, in both directions, starting from its first corner in the grid.

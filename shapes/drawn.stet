@@ -2,6 +2,7 @@
 
 import convex { Point }
 import random
+import /tests/audit { winding_of }
 import /tests/model
 import ./basic { polar, square }
 
@@ -193,7 +194,7 @@ pub fn walled(edit rng: random.Rng, size: Int, grid: Int) -> List<List<Point>> {
     rings = [with_walls(edit rng, outline, size - hole_size), with_walls(edit rng, hole, hole_size)]
 
     // Bowed walls can turn a thin hole inside out, and then its right turns aren't its dents.
-    if doubled_area(rings[0]) <= 0 or doubled_area(rings[1]) >= 0 { continue }
+    if winding(rings[0]) <= 0 or winding(rings[1]) >= 0 { continue }
     _ = convex.split_with_holes(rings[0], rings[1..], :quick) catch _ { continue }
     if rings.sum(ring => right_turns(ring)) <= 12 { return rings }
   }
@@ -203,7 +204,7 @@ pub fn walled(edit rng: random.Rng, size: Int, grid: Int) -> List<List<Point>> {
 fn star(edit rng: random.Rng, size: Int, outer: Int, inner: Int) -> List<Point> {
   List.filled_by(size, i => {
     radius = if rng.below(3) == 0 { inner + rng.below(outer - inner + 1) } else { outer }
-    polar(0.0, F64(radius), (F64(i) + 0.8 * rng.float()) / F64(size))
+    polar(F64(radius), (F64(i) + 0.8 * rng.float()) / F64(size))
   })
 }
 
@@ -231,21 +232,13 @@ fn with_walls(edit rng: random.Rng, ring: [Point], size: Int) -> List<Point> {
   corners
 }
 
-fn doubled_area(ring: [Point]) -> i128 {
-  var area: i128 = 0
-  for i, a in ring {
-    b = ring[(i + 1) % ring.size]
-    area += i128(a.x) * b.y - i128(a.y) * b.x
-  }
-
-  area
-}
+// These corners are too far apart for the model's arithmetic.
+fn winding(ring: [Point]) -> Int { winding_of(ring, List.filled_by(ring.size, i => i)) }
 
 // These are a ring's dents, if the solid is on its left.
 fn right_turns(ring: [Point]) -> Int {
   List.filled_by(ring.size, i => i).count(i => {
-    (a, b, c) = (ring[i], ring[(i + 1) % ring.size], ring[(i + 2) % ring.size])
-    i128(b.x - a.x) * (c.y - a.y) < i128(b.y - a.y) * (c.x - a.x)
+    winding_of(ring, [i, (i + 1) % ring.size, (i + 2) % ring.size]) < 0
   })
 }
 

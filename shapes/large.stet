@@ -1,8 +1,8 @@
 // Polygons of any size, which are hard in different ways.
 
 import convex { Point }
-import math { tau }
 import random
+import ./basic { polar }
 
 pub type Shape = bowl | dented_bowl | star | comb | slanted_comb | spiral
 
@@ -40,19 +40,4 @@ pub fn bowl_with_spike(radius: Int, aimed_from: Int) -> List<Point> {
   lid = radius * radius + 1
   tip = Point { x: -bowl[aimed_from].x, y: 2 * lid - bowl[aimed_from].y }
   [Point { x: -1, y: lid }] + bowl + [Point { x: 1, y: lid }, tip]
-}
-
-// A square with a corner at every unit, which runs counterclockwise from (low, low).
-pub fn tiled_square(low: Int, side: Int) -> List<Point> {
-  high = low + side
-  List.filled_by(side, i => Point { x: low + i, y: low })
-    + List.filled_by(side, i => Point { x: high, y: low + i })
-    + List.filled_by(side, i => Point { x: high - i, y: high })
-    + List.filled_by(side, i => Point { x: low, y: high - i })
-}
-
-fn polar(radius: F64, turns: F64) -> Point {
-  x = (radius * (turns * tau).cos()).to_int() else panic("a radius fits in an Int")
-  y = (radius * (turns * tau).sin()).to_int() else panic("a radius fits in an Int")
-  Point { x, y }
 }

@@ -3,8 +3,9 @@
 // `stet build slow/growth.stet -o tmp/growth && tmp/growth`.
 
 import convex { Point }
+import /shapes/basic { box, tiled }
 import /shapes/holed { grille, pillars }
-import /shapes/large { Shape, tiled_square }
+import /shapes/large { Shape }
 
 fn ms_per_million(shape: Shape, millions: Int) -> Int {
   corners = shape.corners(millions * 1_000_000)
@@ -20,7 +21,8 @@ fn ms_per_million_with_holes(rings: [List<Point>]) -> Int {
 }
 
 fn micros_per_million_skipped(millions: Int) -> Int {
-  corners = tiled_square(0, millions * 250_000)
+  side = millions * 250_000
+  corners = tiled(box(0, 0, side, side))
   started = Clock.monotonic()
   _ = convex.split(corners, :thorough, max_corners: 8, skip_straight: true)
   (Clock.monotonic() - started).micros() / millions

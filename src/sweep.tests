@@ -1,5 +1,5 @@
 import random
-import /shapes/basic { outline }
+import /shapes/basic { all_outlines, outline }
 import /shapes/drawn { ragged_comb, random_point, random_polygon }
 import /tests/model
 
@@ -41,11 +41,7 @@ fn are_judged_rightly(rings: [List<Point>]) -> Bool {
 fn is_judged_rightly(points: [Point]) -> Bool { are_judged_rightly([points]) }
 
 test "every outline of up to 6 corners on a 3 by 3 grid is judged rightly" {
-  size = each(3..=6)
-  for code in 0..9.pow(size) {
-    points = List.filled_by(size, i => Point { x: code / 9.pow(i) % 3, y: code / 9.pow(i) / 3 % 3 })
-    expect is_judged_rightly(points)
-  }
+  for points in all_outlines(each(3..=6)) { expect is_judged_rightly(points) }
 }
 
 test "a simple polygon is judged rightly, before and after one of its corners moves" {
@@ -63,10 +59,7 @@ test "a simple polygon is judged rightly, before and after one of its corners mo
 }
 
 test "every two triangles on a 3 by 3 grid are judged rightly" {
-  for code in 0..9.pow(6) {
-    points = List.filled_by(6, i => Point { x: code / 9.pow(i) % 3, y: code / 9.pow(i) / 3 % 3 })
-    expect are_judged_rightly([points[..3], points[3..]])
-  }
+  for points in all_outlines(6) { expect are_judged_rightly([points[..3], points[3..]]) }
 }
 
 test "a polygon with holes is judged rightly, before and after one of its corners moves" {

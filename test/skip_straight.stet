@@ -1,13 +1,14 @@
 // Skips the straight corners of shapes that are too large for the other tests.
 
 import convex { Mode, Partition, Point }
-import /shapes/large { Shape, tiled_square }
+import /shapes/basic { box, tiled }
+import /shapes/large { Shape }
 import /tests/verdict { verdict }
 import ./checks { expect_refusal }
 
 fn main() {
-  room = tiled_square(0, 250_000)
-  pillar = tiled_square(50_000, 150_000)
+  room = tiled(box(0, 0, 250_000, 250_000))
+  pillar = tiled(box(50_000, 50_000, 150_000, 150_000))
   for mode in Mode.all {
     whole = convex.split(room, mode, max_corners: 8, skip_straight: true)
     if whole != (Partition { pieces: [[0, 250_000, 500_000, 750_000]], cuts: [] }) {

@@ -80,7 +80,7 @@ pub fn find_flaw(
 }
 
 // The sign of a ring's area.
-fn winding_of(points: [Point], ring: [Int]) -> Int {
+pub fn winding_of(points: [Point], ring: [Int]) -> Int {
   var area: i128 = 0
   for i in 2..ring.size {
     (a, b, c) = (points[ring[0]], points[ring[i - 1]], points[ring[i]])

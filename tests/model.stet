@@ -167,11 +167,12 @@ pub fn edge_of(rings: [List<Point>]) -> List<(Int, Int)> {
 
 // Tries every piece that could stand on each diagonal, with the best split of what's beyond it.
 pub fn fewest_pieces(points: [Point], limit: Int) -> Int {
+  rings = [copy points]
   var fewest = Map<(Int, Int), Int>()
   for low in reverse 0..points.size - 1 {
     fewest[(low, low + 1)] = 0
     for high in low + 2..points.size {
-      if (low, high) == (0, points.size - 1) or is_cut([points], low, high) {
+      if (low, high) == (0, points.size - 1) or is_cut(rings, low, high) {
         fewest[(low, high)] = fewest_with(points, limit, [low], high, fewest)
           else panic("a triangle stands on every diagonal")
       }
@@ -185,7 +186,7 @@ pub fn fewest_pieces(points: [Point], limit: Int) -> Int {
 fn fewest_with(
   points: [Point],
   limit: Int,
-  path: List<Int>,
+  path: [Int],
   high: Int,
   fewest: Map<(Int, Int), Int>,
 ) -> Int? {
@@ -202,6 +203,8 @@ fn fewest_with(
   var counts = List<Int>()
   for next in end + 1..=high {
     beyond = fewest.get((end, next)) else continue
+
+    // allow(may-not-terminate): each call's path ends nearer to `high`.
     rest = fewest_with(points, limit, path + [next], high, fewest) else continue
     counts.push(beyond + rest)
   }
@@ -247,7 +250,8 @@ pub fn fewest_pieces_by_table(points: [Point], limit: Int?) -> Int {
 
 // The later corners that a side or a diagonal leads to.
 fn corners_in_reach(points: [Point], from: Int) -> List<Int> {
+  rings = [copy points]
   List.filled_by(points.size - from - 1, i => from + 1 + i).filter(to => {
-    to == from + 1 or (to + 1) % points.size == from or is_cut([points], from, to)
+    to == from + 1 or (to + 1) % points.size == from or is_cut(rings, from, to)
   })
 }

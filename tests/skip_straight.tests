@@ -210,9 +210,7 @@ test "with holes, the thorough mode keeps its promise among the kept corners" {
 
 test "skipping changes no verdict on any outline of up to 6 corners on a 3 by 3 grid" {
   set_time_limit(120s)
-  size = each(0..=6)
-  for code in 0..9.pow(size) {
-    points = List.filled_by(size, i => Point { x: code / 9.pow(i) % 3, y: code / 9.pow(i) / 3 % 3 })
+  for points in basic.all_outlines(each(0..=6)) {
     expect verdict([points], skip_straight: true) == verdict([points], skip_straight: false)
   }
 }
