@@ -42,7 +42,7 @@ pub fn Arc.grown(self, polygon: Polygon, start: Int, end: Int, corner: Int) -> A
 
   if not fits { return none }
   proof {
-    if turn == 0 and @is_flat { outline.goes_straight_on(shape, @corners, corner) }
+    if turn == 0 and @is_flat { outline.stays_on_the_line(shape, @corners, corner) }
     if turn == 0 and not @is_flat { outline.heads_home(shape, @corners, corner) }
     if turn == 1 and @is_flat { outline.leaves_the_line(shape, @corners, corner) }
     if turn == 1 and not @is_flat {

@@ -6,12 +6,12 @@ import ./solid { Solid }
 import ./tiling
 
 // It runs from `corner` to the next side's.
-type Side { corner: Int, piece: Int, previous: Int, next: Int }
+type PieceSide { corner: Int, piece: Int, previous: Int, next: Int }
 
 // A piece that another has taken in has no side.
 type Piece { size: Int, side: Int? }
 
-type Mesh { polygon: read Polygon, sides: List<Side>, pieces: List<Piece> }
+type Mesh { polygon: read Polygon, sides: List<PieceSide>, pieces: List<Piece> }
   claim every side in @sides {
     0 <= side.corner < @polygon.points.size
       and 0 <= side.piece < @pieces.size
@@ -52,7 +52,7 @@ fn Mesh.add(edit self, corners: [Int]) {
   claim @sides.size == old @sides.size + corners.size
 
   start = @sides.size
-  @sides.append(List.filled_by(corners.size, i => Side {
+  @sides.append(List.filled_by(corners.size, i => PieceSide {
     corner: corners[i],
     piece: @pieces.size,
     previous: start + (i - 1).floor_mod(corners.size),

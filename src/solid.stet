@@ -41,7 +41,7 @@ pub type Solid {
     == (ring_area(@polygon.points, range_list(0, @rings.sizes[0])) > 0)
   claim @is_on_left.size == @rings.sizes.size and @is_on_left[0] == @polygon.is_counterclockwise
   claim every ring, is_left in @is_on_left {
-    is_left == ((area_of(@polygon.points, @rings, ring) > 0) == (ring == 0))
+    is_left == ((numbered_ring_area(@polygon.points, @rings, ring) > 0) == (ring == 0))
   }
 
 // What's proved of a refusal, which says nothing of where a hole lies. The rings have these sizes,

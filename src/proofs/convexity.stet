@@ -165,7 +165,7 @@ proof fn bend_between(outline: Outline, a: Int, b: Int, c: Int, p: Int, q: Int) 
   area_between(outline.at(a), outline.at(b), outline.at(c), outline.at(p), outline.at(q))
 }
 
-pub proof fn goes_straight_on(outline: Outline, path: [Int], corner: Int) {
+pub proof fn stays_on_the_line(outline: Outline, path: [Int], corner: Int) {
   require outline.is_straight(path), path[path.size - 1] < corner < outline.points.size
   require lies_between(outline.at(path[0]), outline.at(path[path.size - 1]), outline.at(corner))
   claim outline.is_straight(path + [corner])

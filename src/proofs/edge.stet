@@ -2,7 +2,7 @@
 
 part of solid
 
-spec fn area_of(points: [Point], rings: Rings, ring: Int) -> Int {
+spec fn numbered_ring_area(points: [Point], rings: Rings, ring: Int) -> Int {
   if not (0 <= ring < rings.sizes.size) { return 0 }
   ring_area(points, range_list(rings.starts[ring], rings.starts[ring + 1]))
 }

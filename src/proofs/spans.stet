@@ -102,7 +102,7 @@ spec fn is_side_or_in(cuts: [Diagonal], low: Int, high: Int) -> Bool {
   high == low + 1 or any cut in cuts { cut.low == low and cut.high == high }
 }
 
-// The chosen pieces fit together, but for a hole beyond each pending diagonal.
+// The chosen pieces fit together, but for a gap beyond each pending diagonal.
 spec fn is_gathering(size: Int, chosen: [Base], pending: [Diagonal]) -> Bool {
   opaque
 
