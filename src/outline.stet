@@ -21,20 +21,24 @@ pub spec fn Outline.bend(self, a: Int, b: Int, c: Int) -> Int {
   if @is_counterclockwise { leftward } else { -leftward }
 }
 
-// The ring lists corners in rising order, and any three of them turn the polygon's way or are in
-// line. So it has no dent, and goes round only once. They aren't all in line, so it isn't flat.
+// Any three of the ring's corners turn the polygon's way or are in line. So it has no dent, and
+// goes round only once. They aren't all in line, so it isn't flat.
+spec fn Outline.has_convex_shape(self, ring: [Int]) -> Bool {
+  ring.size >= 3
+    and @never_turns_back(ring)
+    and any i in 1..ring.size - 1 { @bend(ring[0], ring[i], ring[ring.size - 1]) > 0 }
+}
+
+// A convex piece of a polygon without holes, which lists its corners in rising order.
 pub spec fn Outline.is_convex(self, ring: [Int]) -> Bool {
   opaque
 
   claim if result { ring.size >= 3 and rises(ring, @points.size) }
 
-  ring.size >= 3
-    and rises(ring, @points.size)
-    and @never_turns_back(ring)
-    and any i in 1..ring.size - 1 { @bend(ring[0], ring[i], ring[ring.size - 1]) > 0 }
+  rises(ring, @points.size) and @has_convex_shape(ring)
 }
 
-// The same for a piece beside a hole, whose corners can be in any order of their indexes. It has no
+// A convex piece beside a hole, whose corners can be in any order of their indexes. It has no
 // corner twice.
 pub spec fn Outline.is_convex_in_any_order(self, ring: [Int]) -> Bool {
   opaque
@@ -43,11 +47,9 @@ pub spec fn Outline.is_convex_in_any_order(self, ring: [Int]) -> Bool {
     ring.size >= 3 and every corner in ring { 0 <= corner < @points.size }
   }
 
-  ring.size >= 3
-    and (every corner in ring { 0 <= corner < @points.size })
+  (every corner in ring { 0 <= corner < @points.size })
     and @has_no_repeat(ring)
-    and @never_turns_back(ring)
-    and any i in 1..ring.size - 1 { @bend(ring[0], ring[i], ring[ring.size - 1]) > 0 }
+    and @has_convex_shape(ring)
 }
 
 pub spec fn Outline.never_turns_back(self, path: [Int]) -> Bool {

@@ -56,7 +56,12 @@ fn is_convex(polygon: Polygon, piece: [Int]) -> Bool {
   points = piece.map(corner => polygon.points[corner])
   alone = Polygon(points, polygon.is_counterclockwise)
   if not arc.is_convex_piece(alone, List.filled_by(piece.size, i => i)) { return false }
-  proof outline.is_convex_in_place(alone.outline(), polygon.outline(), piece)
+  proof outline.is_convex_elsewhere(
+    alone.outline(),
+    range_list(0, piece.size),
+    polygon.outline(),
+    piece,
+  )
   proof outline.has_area(polygon.outline(), piece)
   true
 }

@@ -317,49 +317,19 @@ pub proof fn has_no_dents(outline: Outline) {
   }
 }
 
-// Whether a ring is convex depends only on where its corners are.
-pub proof fn is_convex_elsewhere(here: Outline, there: Outline, ring: [Int]) {
-  require here.is_convex(ring), here.is_counterclockwise == there.is_counterclockwise
-  require every corner in ring {
-    corner < there.points.size and here.at(corner) == there.at(corner)
-  }
-
-  claim there.is_convex(ring)
-}
-
-// `alone` has just the ring's corners, numbered from 0.
-pub proof fn is_convex_in_place(alone: Outline, outline: Outline, ring: [Int]) {
-  spec whole = range_list(0, ring.size)
-
-  require alone.is_convex(whole), alone.has_no_repeat(whole)
-  require alone.is_counterclockwise == outline.is_counterclockwise
-  require every i, corner in ring {
-    0 <= corner < outline.points.size and alone.at(i) == outline.at(corner)
-  }
-
-  claim outline.is_convex_in_any_order(ring)
-
-  prove every k in 0..ring.size {
-    every j in 0..k {
-      every i in 0..j {
-        outline.bend(ring[i], ring[j], ring[k]) == alone.bend(whole[i], whole[j], whole[k])
-      }
-    }
-  }
-
-  peak = peak_of(alone, whole)
-  prove outline.bend(ring[0], ring[peak], ring[ring.size - 1]) > 0
-}
-
-// The two rings have their corners in the same places, under other numbers.
-pub proof fn is_convex_renumbered(here: Outline, ring: [Int], there: Outline, other: [Int]) {
+// Whether a ring is convex depends only on where its corners are. The other ring has its corners in
+// the same places, though they may have other numbers or belong to another outline.
+pub proof fn is_convex_elsewhere(here: Outline, ring: [Int], there: Outline, other: [Int]) {
   require here.is_counterclockwise == there.is_counterclockwise, ring.size == other.size
   require every i, corner in other {
     0 <= corner < there.points.size and there.at(corner) == here.at(ring[i])
   }
 
   claim if here.is_convex(ring) and rises(other, there.points.size) { there.is_convex(other) }
-  claim if here.is_convex_in_any_order(ring) { there.is_convex_in_any_order(other) }
+  claim if here.is_convex_in_any_order(ring)
+      or (here.is_convex(ring) and here.has_no_repeat(ring)) {
+    there.is_convex_in_any_order(other)
+  }
 
   prove every k in 0..ring.size {
     every j in 0..k {
@@ -370,6 +340,8 @@ pub proof fn is_convex_renumbered(here: Outline, ring: [Int], there: Outline, ot
   }
 
   if here.is_convex(ring) or here.is_convex_in_any_order(ring) {
+    peak = peak_of(here, ring)
+    prove there.bend(other[0], other[peak], other[other.size - 1]) > 0
     prove there.never_turns_back(other)
   }
 }

@@ -146,7 +146,7 @@ proof fn is_the_same_piece(kept: Kept, shape: Outline, piece: [Int]) {
   claim if alone.is_convex_in_any_order(piece) { shape.is_convex_in_any_order(given) }
 
   has_the_same_area(kept, shape.points, piece)
-  outline.is_convex_renumbered(alone, piece, shape, given)
+  outline.is_convex_elsewhere(alone, piece, shape, given)
 }
 
 // What holds of a split of the kept rings holds of the whole ones, once it's renumbered.

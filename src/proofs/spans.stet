@@ -41,7 +41,7 @@ proof fn stay_solved(
     every span in spans_to[high] { span.is_solved(new_one, limit, high) }
   } by {
     if high != span.low + 1 {
-      outline.is_convex_elsewhere(old_one.outline(), new_one.outline(), span.chain)
+      outline.is_convex_elsewhere(old_one.outline(), span.chain, new_one.outline(), span.chain)
     }
   }
 }
