@@ -15,6 +15,7 @@ import ./src/solid { Solid }
 import ./src/straight { Kept, is_renumbered, kept_corners, kept_counts }
 import ./src/sweep
 import ./src/thorough
+import ./src/ties
 import ./src/tiling
 
 pub type Point = geometry.Point
@@ -213,6 +214,7 @@ pub fn split_with_holes(
   claim never panics except [
     quick.bad_triangles,
     thorough.no_split_found,
+    ties.no_anchor_found,
     tiling.bad_pieces,
     straight.made_a_fault,
   ]

@@ -9,17 +9,18 @@
 
 part of thorough
 
-// The hole's path goes from its tip and back to it. Returns a corner of the outline.
+// The hole's path goes from its tip and back to it. Returns a corner of the outline, or none
+// if no tie leads to a split.
 pub fn best_anchor(
   outline: Polygon,
   outline_roles: [Role],
   hole: [Point],
   hole_roles: [Role],
   limit: Int,
-) -> Int {
+) -> Int? {
   require limit >= 3 and hole.size > 0
   require outline_roles.size == outline.points.size and hole_roles.size == hole.size
-  claim 0 <= result < outline.points.size
+  claim if result is some(anchor) { 0 <= anchor < outline.points.size }
 
   // The hole is only here to leave room for itself before any window.
   laps = hole + outline.points + outline.points
@@ -53,7 +54,7 @@ pub fn best_anchor(
     counts.push((count else continue, anchor))
   }
 
-  (counts.min() else no_split_found()).1
+  (try counts.min()).1
 }
 
 // Returns the fewest pieces of the ring from `start` to the last corner, given the spans from

@@ -29,34 +29,48 @@ pub fn split_thoroughly(solid: Solid, limit: Int) -> Partition {
   claim result.pieces.size <= split_quickly(solid, limit).pieces.size
 
   fewest_cuts = thorough.fewest_conceivable_cuts(solid, limit)
-  var best = split_quickly(solid, limit)
+  first_try = split_quickly(solid, limit)
+  if first_try.cuts.size <= fewest_cuts { return first_try }
+
+  if solid.tips() is [tip] {
+    best = split_round_one_hole(solid, limit, tip.corner)
+    if best.pieces.size < first_try.pieces.size { best } else { first_try }
+  } else {
+    improve_among_holes(solid, limit, fewest_cuts, first_try)
+  }
+}
+
+// With several holes, a better split may leave a tie needless, and then has other ties to try. So
+// this only stops at a split that can't be beaten with its own ties.
+fn improve_among_holes(
+  solid: Solid,
+  limit: Int,
+  fewest_cuts: Int,
+  take start: Partition,
+) -> Partition {
+  require limit >= 3
+  proved require tiling.tiles(solid, limit, start)
+  claim tiling.tiles(solid, limit, result) and result.pieces.size <= (old start).pieces.size
+
+  var best = start
   while best.cuts.size > fewest_cuts {
     decreases best.pieces.size
     invariant tiling.tiles(solid, limit, best)
 
-    // With several holes, a better split may leave a tie needless, and then has other ties to try.
-    // So this only stops at a split that can't be beaten with its own ties.
-    kept = if solid.hole_count() == 1 {
-      [best_tie(solid, limit)]
-    } else {
-      ties.among(solid, best.cuts)
-    }
-
-    found = split_keeping(solid, limit, kept)
+    found = split_keeping(solid, limit, ties.among(solid, best.cuts))
     if found.pieces.size >= best.pieces.size { break }
     best = found
-    if solid.hole_count() == 1 { break }
   }
 
   best
 }
 
 // Every split has some tie, so the best for a solid's only hole leads to the fewest pieces of all.
-fn best_tie(solid: Solid, limit: Int) -> Tie {
+fn split_round_one_hole(solid: Solid, limit: Int, tip: Int) -> Partition {
   require limit >= 3
-  claim result.is_within(solid)
+  proved require 0 <= tip < solid.polygon.points.size
+  claim tiling.tiles(solid, limit, result)
 
-  tip = (solid.tips().first() else thorough.no_split_found()).corner
   points = solid.polygon.points
   role_of = roles.with_few_landings(solid, limit)
   size = solid.rings.sizes[0]
@@ -67,9 +81,9 @@ fn best_tie(solid: Solid, limit: Int) -> Tie {
     path.map(corner => points[corner]),
     path.map(corner => role_of[corner]),
     limit,
-  )
+  ) else ties.no_anchor_found()
 
-  Tie { tip, anchor }
+  split_keeping(solid, limit, [Tie { tip, anchor }])
 }
 
 // Finds the fewest pieces that keep these ties, and then removes any tie that they don't need.

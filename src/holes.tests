@@ -123,7 +123,7 @@ fn expect_fewest_however_turned(fewest: Int, room: [(Int, Int)], hole: [(Int, In
 fn searched_pieces(rings: [List<Point>], limit: Int) -> Int {
   points = rings.flatten()
   solid = Solid.with_holes(points, rings.map(ring => ring.size))
-  split_keeping(solid, limit, [best_tie(solid, limit)]).pieces.size
+  split_round_one_hole(solid, limit, solid.tips()[0].corner).pieces.size
 }
 
 test "the thorough mode searches again when a better split has other ties" {

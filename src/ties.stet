@@ -2,18 +2,20 @@
 //
 // A hole's tip is a dent, and both of its sides lead right. So in any split, some cut leads left
 // from it, to the outline or to a hole that starts further left. One such cut for each hole *ties*
-// them all to the outline.
+// them all to the outline. The tie's other end is its *anchor*.
 
 import ./partition { Cut }
 import ./polygon { Polygon }
 import ./solid { Solid }
-import ./tiling
 
 pub data Tie { tip: Int, anchor: Int }
 
 pub spec fn Tie.is_within(self, solid: Solid) -> Bool {
   0 <= @tip < solid.polygon.points.size and 0 <= @anchor < solid.polygon.points.size
 }
+
+// Every tip has an anchor, as argued above, but that isn't proved.
+pub fn no_anchor_found() -> never { panic("no anchor was found for a hole's tie") }
 
 // Returns a tie for each hole, from left to right, given the cuts of a split.
 pub fn among(solid: Solid, cuts: [Cut]) -> List<Tie> {
@@ -27,7 +29,7 @@ pub fn among(solid: Solid, cuts: [Cut]) -> List<Tie> {
       if cut.from == tip { some(cut.to) } else if cut.to == tip { some(cut.from) } else { none }
     })
 
-    anchor = neighbors.first_where(corner => points[corner] < points[tip]) else tiling.bad_pieces()
+    anchor = neighbors.first_where(corner => points[corner] < points[tip]) else no_anchor_found()
     Tie { tip, anchor }
   })
 }
@@ -42,7 +44,7 @@ pub fn ring_along(solid: Solid, ties: [Tie]) -> List<Int> {
   for tie in ties {
     at = List.filled_by(ring.size, i => i).first_where(i => {
       ring[i] == tie.anchor and looks_at(solid.polygon, ring, i, tie.tip)
-    }) else tiling.bad_pieces()
+    }) else no_anchor_found()
 
     ring.replace_range(at, at, [tie.anchor] + round_hole(solid, tie.tip))
   }
