@@ -2,7 +2,6 @@
 
 import ./merge
 import ./partition { Partition }
-import ./polygon { Polygon }
 import ./roles
 import ./solid { Solid }
 import ./thorough
@@ -71,17 +70,10 @@ fn split_round_one_hole(solid: Solid, limit: Int, tip: Int) -> Partition {
   proved require 0 <= tip < solid.polygon.points.size
   claim tiling.tiles(solid, limit, result)
 
-  points = solid.polygon.points
-  role_of = roles.with_few_landings(solid, limit)
-  size = solid.rings.sizes[0]
-  path = ties.round_hole(solid, tip)
-  anchor = thorough.best_anchor(
-    Polygon(points[..size], solid.polygon.is_counterclockwise),
-    role_of[..size],
-    path.map(corner => points[corner]),
-    path.map(corner => role_of[corner]),
-    limit,
-  ) else ties.no_anchor_found()
+  marked = roles.with_few_landings(solid, limit)
+  hole = ties.round_hole(solid, tip)
+  anchor =
+    thorough.best_anchor(marked, solid.rings.sizes[0], hole, limit) else ties.no_anchor_found()
 
   split_keeping(solid, limit, [Tie { tip, anchor }])
 }
@@ -93,10 +85,7 @@ fn split_keeping(solid: Solid, limit: Int, kept: [Tie]) -> Partition {
   claim tiling.tiles(solid, limit, result)
 
   ring = ties.ring_along(solid, kept)
-  points = ring.map(corner => solid.polygon.points[corner])
-  polygon = Polygon(points, solid.polygon.is_counterclockwise)
-  role_of = roles.of(solid, limit)
-  bases = thorough.search(polygon, ring.map(corner => role_of[corner]), limit)
+  bases = thorough.search(roles.of(solid, limit).along(ring), limit)
   pieces = partition.cut_along(ring.size, bases).pieces
   finish(solid, limit, pieces.map(piece => piece.map(position => ring[position])))
 }

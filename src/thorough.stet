@@ -16,12 +16,11 @@
 part anchors, proofs/spans
 
 import ./arc { Arc }
-import ./geometry { Point }
 import ./outline { rises }
 import ./plan { Base, are_apart, avoids, has_base, is_plan }
 import ./polygon { Polygon }
 import ./quick
-import ./roles { Role }
+import ./roles { MarkedPolygon }
 import ./solid { Solid }
 
 data Diagonal { low: Int, high: Int }
@@ -55,7 +54,7 @@ pub fn bases(solid: Solid, limit: Int) -> List<Base> {
   first_try = quick.bases(solid, limit)
   if first_try.size - 1 <= fewest_conceivable_cuts(solid, limit) { return first_try }
 
-  best = search(solid.polygon, roles.of(solid, limit), limit)
+  best = search(roles.of(solid, limit), limit)
   if best.size < first_try.size { best } else { first_try }
 }
 
@@ -74,17 +73,15 @@ pub fn fewest_conceivable_cuts(solid: Solid, limit: Int) -> Int {
   max(dents.ceil_div(2), (size - 2 + 2 * holes).ceil_div(limit - 2) + holes - 1)
 }
 
-pub fn search(polygon: Polygon, role_of: [Role], limit: Int) -> List<Base> {
-  require limit >= 3 and role_of.size == polygon.points.size
-  claim is_plan(polygon, limit, result)
+pub fn search(marked: MarkedPolygon, limit: Int) -> List<Base> {
+  require limit >= 3
+  claim is_plan(marked.polygon(), limit, result)
 
-  size = polygon.points.size
+  size = marked.points.size
   var spans_to = List.filled(size, List<Span>())
-  for low in reverse 0..size - 1 {
-    solve_spans_from(polygon, role_of, limit, low, edit spans_to)
-  }
+  for low in reverse 0..size - 1 { solve_spans_from(marked, limit, low, edit spans_to) }
 
-  gather(polygon, limit, spans_to)
+  gather(marked.polygon(), limit, spans_to)
 }
 
 // Takes the piece that stands on the whole polygon's span, and then those beyond each of its cuts.
@@ -114,23 +111,18 @@ fn gather(polygon: Polygon, _limit: Int, spans_to: [List<Span>]) -> List<Base> {
 pub fn no_split_found() -> never { panic("the search found no way to split a simple polygon") }
 
 // Adds the spans that start at `low`, given those that start later.
-fn solve_spans_from(
-  polygon: Polygon,
-  role_of: [Role],
-  limit: Int,
-  low: Int,
-  edit spans_to: List<List<Span>>,
-) {
-  require limit >= 3 and 0 <= low < polygon.points.size - 1 and polygon.points.size <= role_of.size
-  proved require are_solved(polygon, limit, spans_to)
-  claim are_solved(polygon, limit, spans_to)
+fn solve_spans_from(marked: MarkedPolygon, limit: Int, low: Int, edit spans_to: List<List<Span>>) {
+  require limit >= 3 and 0 <= low < marked.points.size - 1
+  proved require are_solved(marked.polygon(), limit, spans_to)
+  claim are_solved(marked.polygon(), limit, spans_to)
   claim if start_from(low, old spans_to) { start_from(low, spans_to) }
 
-  if role_of[low] == :unused {
+  if marked.roles[low] == :unused {
     spans_to[low + 1].push(Span.of_side(low, low + 1))
     return
   }
 
+  polygon = marked.polygon()
   size = polygon.points.size
   var chains_to = List.filled(size, List<Chain>())
   for high in low + 1..size {
@@ -140,9 +132,7 @@ fn solve_spans_from(
     span = if high == low + 1 {
       Span.of_side(low, high)
     } else {
-      // A hub needs its spans even to unused corners, since they stand in for its worse chains.
-      is_whole = low == 0 and high == size - 1
-      if role_of[low] != :hub and role_of[high] != :hub and not is_whole { continue }
+      if not needs_span(marked, low, high) { continue }
       chain = chains_to[high].first_where(chain => not chain.arc.is_flat) else continue
       cuts = cuts_in(chain, high, chains_to)
       Span { low, pieces: chain.pieces + 1, cuts, chain: chain.arc.corners }
@@ -158,6 +148,17 @@ fn solve_spans_from(
 
     spans_to[high].push(span)
   }
+}
+
+// Whether a span that skips corners is worth solving.
+fn needs_span(marked: MarkedPolygon, low: Int, high: Int) -> Bool {
+  proved require 0 <= low < high < marked.points.size
+
+  // A hub needs its spans even to unused corners, since they stand in for its worse chains.
+  if marked.roles[low] == :hub or marked.roles[high] == :hub { return true }
+
+  // Roles only rule out cuts. The whole polygon's span stands on a side, and holds the answer.
+  low == 0 and high == marked.points.size - 1
 }
 
 // Returns the chains from low to high that are worth keeping, of those with two sides or more. The

@@ -18,7 +18,7 @@ test "the search finds the fewest cuts, which are no fewer than the bound" {
   for points in polygons {
     fewest_cuts = model.fewest_pieces(points, limit) - 1
     solid = Solid(points)
-    expect search(solid.polygon, roles.of(solid, limit), limit).size == fewest_cuts + 1
+    expect search(roles.of(solid, limit), limit).size == fewest_cuts + 1
     expect fewest_conceivable_cuts(solid, limit) <= fewest_cuts
   }
 }
