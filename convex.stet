@@ -5,13 +5,17 @@ pub module
 
 must only panic explicitly
 
+// The claims that compare one call with another are here.
+part src/laws
+
 import ./src/area { ring_area, solid_area }
 import ./src/geometry { are_distinct }
-import ./src/holes as with_holes
-import ./src/outline { Outline, has_area }
+import ./src/outline { Outline }
 import ./src/partition
 import ./src/quick
+import ./src/rings { as_one_list }
 import ./src/solid { Solid }
+import ./src/steps { split_polygon, split_skipping, split_solid }
 import ./src/straight { Kept, is_renumbered, kept_corners, kept_counts }
 import ./src/sweep
 import ./src/thorough
@@ -102,50 +106,8 @@ pub fn split(
 
   if not skip_straight { return split_polygon(Solid(corners), mode, max_corners) }
 
-  // Only a refusal needs a sweep of all the corners, to name the ones at fault.
-  kept = Kept(corners, [corners.size])
-  solid = Solid(kept.points) catch _ {
-    _ = Solid(corners)
-    straight.made_a_fault()
-  }
-
-  plain = split_polygon(solid, mode, max_corners)
-  answer = kept.renumbered(plain)
-  prove solid.polygon.outline() == Outline { ..shape, points: kept.points }
-  proof straight.carries_over(kept, shape, plain, answer)
-  answer
-}
-
-fn split_polygon(solid: Solid, mode: Mode, max_corners: CornerLimit?) -> Partition {
-  spec points = solid.polygon.points
-  spec shape = solid.polygon.outline()
-  spec whole = range_list(0, points.size)
-
-  proved require solid.rings.sizes.size == 1
-  claim result.is_within(points.size)
-  claim result.pieces.sum(piece => ring_area(points, piece)) == ring_area(points, whole)
-  claim every piece in result.pieces { shape.is_convex(piece) and shape.area_of(piece) > 0 }
-
-  size = solid.polygon.points.size
-  limit: Int = max_corners else size
-  bases = match mode {
-    :quick => quick.bases(solid, limit)
-    :thorough => thorough.bases(solid, limit)
-  }
-
-  answer = partition.cut_along(size, bases)
-
-  // The pieces all run the way that `shape` says, so the area that they add up to does too.
-  prove every piece in answer.pieces { shape.area_of(piece) > 0 } by { has_area(shape, piece) }
-
-  answer
-}
-
-pub proof fn thorough_is_never_worse(corners: [Point], max_corners: CornerLimit?) {
-  claim if split(corners, :quick, max_corners) returns quickly
-      and split(corners, :thorough, max_corners) returns thoroughly {
-    thoroughly.pieces.size <= quickly.pieces.size
-  }
+  // There's no hole that could be at fault.
+  split_skipping(corners, [corners.size], mode, max_corners) catch BadHole(_) { never }
 }
 
 // Splits what's left of a polygon without its holes. Each ring may run either way round. Corners
@@ -223,122 +185,10 @@ pub fn split_with_holes(
   if holes.is_empty() { return split(corners, mode, max_corners, skip_straight) }
 
   (points, sizes) = as_one_list(corners, holes)
+  prove points == all and sizes == ring_sizes and sizes.size > 1
   if not skip_straight {
     return split_solid(Solid.with_holes(points, sizes), mode, max_corners)
   }
 
-  kept = Kept(points, sizes)
-  solid = Solid.with_holes(kept.points, kept.sizes) catch _ {
-    _ = Solid.with_holes(points, sizes)
-    straight.made_a_fault()
-  }
-
-  plain = split_solid(solid, mode, max_corners)
-  answer = kept.renumbered(plain)
-  prove solid.polygon.outline() == Outline { ..shape, points: kept.points }
-  proof straight.carries_over(kept, shape, plain, answer)
-  answer
-}
-
-fn split_solid(solid: Solid, mode: Mode, max_corners: CornerLimit?) -> Partition {
-  claim result.is_within(solid.polygon.points.size)
-  claim tiling.tiles(solid, max_corners else solid.polygon.points.size, result)
-
-  limit: Int = max_corners else solid.polygon.points.size
-  match mode {
-    :quick => with_holes.split_quickly(solid, limit)
-    :thorough => with_holes.split_thoroughly(solid, limit)
-  }
-}
-
-// Returns the corners of all the rings, and how many each ring has.
-fn as_one_list(corners: [Point], holes: [List<Point>]) -> (List<Point>, List<Int>) {
-  claim result.0 == corners + holes.flat_map(hole => hole)
-  claim result.1 == [corners.size] + holes.map(hole => hole.size)
-    and result.1.sum() == result.0.size
-
-  var points = copy corners, sizes: List<Int> = [corners.size]
-  for hole in holes {
-    points.extend(hole)
-    sizes.push(hole.size)
-  }
-
-  (points, sizes)
-}
-
-pub proof fn thorough_is_never_worse_with_holes(
-  corners: [Point],
-  holes: [List<Point>],
-  max_corners: CornerLimit?,
-) {
-  claim if split_with_holes(corners, holes, :quick, max_corners) returns quickly
-      and split_with_holes(corners, holes, :thorough, max_corners) returns thoroughly {
-    thoroughly.pieces.size <= quickly.pieces.size
-  }
-}
-
-pub proof fn thorough_is_never_worse_when_skipping(
-  corners: [Point],
-  holes: [List<Point>],
-  max_corners: CornerLimit?,
-) {
-  claim if split_with_holes(corners, holes, :quick, max_corners, true) returns quickly
-      and split_with_holes(corners, holes, :thorough, max_corners, true) returns thoroughly {
-    thoroughly.pieces.size <= quickly.pieces.size
-  }
-}
-
-// To skip straight corners gives just the answer that leaving them out does, renumbered.
-pub proof fn skipping_is_leaving_out(
-  corners: [Point],
-  holes: [List<Point>],
-  kept_outline: [Point],
-  kept_holes: [List<Point>],
-  mode: Mode,
-  max_corners: CornerLimit?,
-) {
-  spec all = corners + holes.flat_map(hole => hole)
-  spec ring_sizes = [corners.size] + holes.map(hole => hole.size)
-  spec kept = kept_corners(all, ring_sizes)
-  spec kept_points = kept_outline + kept_holes.flat_map(hole => hole)
-
-  require [kept_outline.size] + kept_holes.map(hole => hole.size) == kept_counts(all, ring_sizes)
-  require every i, corner in kept { kept_points.get(i) == all.get(corner) }
-
-  claim if split_with_holes(kept_outline, kept_holes, mode, max_corners) returns plain
-      and split_with_holes(corners, holes, mode, max_corners, true) returns answer {
-    is_renumbered(plain, kept, answer)
-  }
-
-  prove kept_holes.size == holes.size
-  if holes.is_empty() {
-    prove all == corners and ring_sizes == [corners.size] and kept_points == kept_outline
-    prove if Kept.new(corners, [corners.size]) returns rings { rings.points == kept_outline }
-    prove if split(kept_outline, mode, max_corners) returns plain
-        and split(corners, mode, max_corners, true) returns answer {
-      is_renumbered(plain, kept, answer)
-    }
-  } else {
-    prove if as_one_list(corners, holes) returns whole
-        and Kept.new(whole.0, whole.1) returns rings
-        and as_one_list(kept_outline, kept_holes) returns given {
-      rings.indexes == kept and rings.points == given.0 and rings.sizes == given.1
-    }
-  }
-}
-
-// A shape that's refused with `skip_straight` is refused without it, for the same reason.
-pub proof fn skipping_adds_no_refusal(
-  corners: [Point],
-  holes: [List<Point>],
-  mode: Mode,
-  max_corners: CornerLimit?,
-) {
-  claim if split_with_holes(corners, holes, mode, max_corners, true) fails NotSimple(fault) {
-    split_with_holes(corners, holes, mode, max_corners) fails NotSimple(same) and same == fault
-  }
-
-  claim if split_with_holes(corners, holes, mode, max_corners, true) fails BadHole(fault) {
-    split_with_holes(corners, holes, mode, max_corners) fails BadHole(same) and same == fault
-  }
+  split_skipping(points, sizes, mode, max_corners)
 }

@@ -1,6 +1,8 @@
 // Numbers the corners of several rings as one list. Ring 0 is the outline, and ring k + 1 is hole
 // k.
 
+import ./geometry { Point }
+
 pub type Rings {
   pub readonly sizes: List<Int>,
 
@@ -27,6 +29,21 @@ pub spec fn corner_after(sizes: [Int], corner: Int) -> Int {
   earlier = sizes[..sizes.size - 1]
   if corner < earlier.sum() { return corner_after(earlier, corner) }
   if corner + 1 == earlier.sum() + size { earlier.sum() } else { corner + 1 }
+}
+
+// Returns the corners of all the rings, and how many each ring has.
+pub fn as_one_list(corners: [Point], holes: [List<Point>]) -> (List<Point>, List<Int>) {
+  claim result.0 == corners + holes.flat_map(hole => hole)
+  claim result.1 == [corners.size] + holes.map(hole => hole.size)
+    and result.1.sum() == result.0.size
+
+  var points = copy corners, sizes: List<Int> = [corners.size]
+  for hole in holes {
+    points.extend(hole)
+    sizes.push(hole.size)
+  }
+
+  (points, sizes)
 }
 
 pub fn Rings.new(sizes: [Int]) -> Rings {

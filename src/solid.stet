@@ -56,10 +56,14 @@ pub spec fn names_real_holes(sizes: [Int], fault: BadHole) -> Bool {
 }
 
 pub fn Solid.new(points: [Point]) -> Solid fails NotSimple {
-  claim if succeeds { result.polygon.points == points }
+  claim if succeeds {
+    result.polygon.points == points and result.rings.sizes == [points.size]
+  }
+
   claim if fails fault { sweep.has_fault(points, [points.size], fault) }
 
-  of_rings(points, [points.size])
+  // There's no hole that could be at fault.
+  Solid.with_holes(points, [points.size]) catch BadHole(_) { never }
 }
 
 // The points are those of rings of these sizes, the outline's first.
@@ -117,6 +121,7 @@ pub fn Solid.tips(self) -> List<Stop> {
 
   var is_met = List.filled(@rings.sizes.size, false), tips = List<Stop>()
   for stop in @stops {
+    if tips.size == @hole_count() { break }
     ring = @rings.ring_of(stop.corner)
     if ring > 0 and not is_met[ring] { tips.push(stop) }
     is_met[ring] = true
