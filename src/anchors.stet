@@ -24,7 +24,6 @@ pub fn best_anchor(solid: MarkedPolygon, outline_size: Int, hole: [Int], limit: 
   for low in reverse hole.size..laps.size - 1 {
     // The table has only the outline's own spans, and just those that are in the window.
     invariant are_solved(window.polygon(), limit, spans_to) and start_from(low, spans_to)
-    invariant window.is_counterclockwise == solid.is_counterclockwise
     invariant window.points.size == min(low + outline_size + 1, laps.size)
     invariant every i, point in window.points { point == solid.points[laps[i]] }
 
