@@ -122,7 +122,7 @@ Some steps aren't proved to work. A call that needs one checks it, and would pan
 | src/ | It has the code and proofs behind them. A module's own tests are beside it, in a .tests file. |
 | tests/ | It has the tests that cross modules, and the models and checks that all tests share. `stet test` runs these. |
 | test/ | It has scripts, for shapes that are too large for a test. `stet test --scripts` runs these too. |
-| slow/ | It has a check that takes minutes, which is run by hand as its first comment says. |
+| slow/ | It has checks that can take minutes, such as one that runs the example above. Each is run by hand, as its first comment says. |
 | bench/ | It has programs that measure times, and check nothing. |
 | shapes/ | It has the fixed and random shapes that those four folders share. |
 | demo/ | It has a program that compares the two modes. |

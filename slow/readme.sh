@@ -1,5 +1,6 @@
 #!/bin/sh
-# Adds the package to a new project, as a user would, and runs README.md's example there.
+# Adds the package to a new project, as a user would, and runs README.md's example there. Run it
+# from the project's top. It takes minutes unless Stet has already checked this code.
 set -eu
 
 package=$PWD
