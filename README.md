@@ -67,7 +67,7 @@ No shape is refused for its size, so use the quick mode for large ones. Without 
 
 **With one hole, keep the thorough mode to about 150 kept corners,** unless there are a dozen dents or fewer and no limit. Then a thousand corners take a few seconds at most. A *dent* is a corner where the shape's inside angle is over 180°, so a square hole has four. A limit that's at least the number of kept corners counts as none.
 
-These are the slowest times seen, on one core. Skipping takes about 10 ms for a million corners, and after that only the kept ones count, unless the shape is refused.
+These times are for the slowest shapes that were tried, on one core. Skipping takes about 10 ms for a million corners, and after that only the kept ones count, unless the shape is refused.
 
 | Mode | Limit | Corners in all | Holes | Time |
 |-|-|-:|-|-:|
