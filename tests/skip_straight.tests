@@ -123,6 +123,33 @@ test "a refusal is in the caller's numbering, and may name a straight corner" {
   ) fails BadHole.too_few_corners(1)
 }
 
+test "a polygon is split or refused alike by both calls" {
+  mode = each(Mode.all)
+  box = outline([(0, 0), (3, 0), (6, 0), (6, 3), (6, 6), (0, 6)])
+  whole = Partition { pieces: [[0, 2, 4, 5]], cuts: [] }
+  expect split(box, mode, max_corners: 4, skip_straight: true) == whole
+  expect split_with_holes(box, [], mode, max_corners: 4, skip_straight: true) == whole
+
+  pinched = outline([(0, 0), (3, 0), (6, 0), (6, 6), (3, 0), (0, 6)])
+  expect split(pinched, mode, 4, skip_straight: true) fails :repeated_corner(1, 4)
+  expect split_with_holes(pinched, [], mode, 4, true) fails NotSimple.repeated_corner(1, 4)
+}
+
+test "a frame with straight corners is split into four by both modes" {
+  frame = outline([(0, 0), (6, 0), (12, 0), (12, 12), (0, 12)])
+  hole = outline([(4, 4), (6, 4), (8, 4), (8, 8), (4, 8)])
+  answer = split_with_holes(frame, [hole], each(Mode.all), max_corners: 4, skip_straight: true)
+  expect answer.pieces.sorted() == [[0, 2, 7, 5], [0, 5, 9, 4], [2, 3, 8, 7], [3, 4, 9, 8]]
+  expect answer.cuts.size == 4
+}
+
+test "a hole with a straight corner is refused if it's outside the outline" {
+  room = outline([(0, 0), (3, 0), (6, 0), (6, 6), (0, 6)])
+  holes = [outline([(8, 1), (9, 1), (10, 1), (9, 3)])]
+  mode = each(Mode.all)
+  expect split_with_holes(room, holes, mode, 4, true) fails BadHole.not_inside_outline(0)
+}
+
 // Drops the straight corners by hand. Returns the rings that are left, and their corners' indexes.
 fn dropped(rings: [List<Point>]) -> (List<List<Point>>, List<Int>) {
   var plain = List<List<Point>>(), indexes = List<Int>(), start = 0
