@@ -11,6 +11,7 @@ The *solid* is my polygon less its holes. An empty list of holes is the same as 
 6. Every valid shape is split, whatever its size and however large its coordinates. A shape is valid if its outline and holes are simple polygons, and each hole is strictly inside the outline and apart from every other. Any other shape is refused for a reason that's true, and that's the same whether or not I skip straight corners.
 7. If I ask to skip straight corners, a corner is skipped just if its own ring goes exactly straight on there. No piece or cut names one, and the rest keep my numbering. The shape is split as if they had been left out, so in rules 1 and 3 to 5 a corner is one that's kept.
 8. With one hole, a dozen dents or fewer, and no limit below the number of kept corners, the thorough mode splits about a thousand corners in a few seconds at most, however the shape is turned or numbered.
+9. With an empty cache, adding the package takes at most a quarter longer than commit ef12a5b does on the same machine. That comes before writing a step only once.
 
 ## Other rules
 - If a shape has several faults, only one is reported.

@@ -3,7 +3,9 @@
 Collision engines usually accept only convex shapes, which are shapes without dents. This Stet package splits a simple polygon, which may have holes, into convex pieces by cutting from corner to corner. The corners can be any Ints, and the arithmetic is exact.
 
 ## Splitting a shape
-Add the package to your project with `stet add PATH_TO_THIS_FOLDER geometry/convex`. This program then splits a dart, a window frame and an L that was traced from tiles:
+Add the package to your project with `stet add PATH_TO_THIS_FOLDER geometry/convex`. **The first add on a machine takes two or three minutes** on four cores, and prints little while Stet checks the package's proofs.
+
+This program then splits a dart, a window frame and an L that was traced from tiles:
 
 ```stet
 import geometry/convex { Point }
@@ -118,11 +120,11 @@ Some steps aren't proved to work. A call that needs one checks it, and would pan
 ## Finding your way around
 | Place | What belongs there |
 |-|-|
-| convex.stet | It has the two calls and their claims. |
+| convex.stet | It has the two calls and their claims. Each call has its own steps for skipping, which keeps the first add short. |
 | src/ | It has the code and proofs behind them. A module's own tests are beside it, in a .tests file. |
 | tests/ | It has the tests that cross modules, and the models and checks that all tests share. `stet test` runs these. |
 | test/ | It has scripts, for shapes that are too large for a test. `stet test --scripts` runs these too. |
-| slow/ | It has checks that can take minutes, such as one that runs the example above. Each is run by hand, as its first comment says. |
+| slow/ | It has checks that can take minutes, such as one that runs the example above and one that times the first add. Each is run by hand, as its first comment says. |
 | bench/ | It has programs that measure times, and check nothing. |
 | shapes/ | It has the fixed and random shapes that those four folders share. |
 | demo/ | It has a program that compares the two modes. |

@@ -15,7 +15,7 @@ import ./src/partition
 import ./src/quick
 import ./src/rings { as_one_list }
 import ./src/solid { Solid }
-import ./src/steps { split_polygon, split_skipping, split_solid }
+import ./src/steps { split_polygon, split_solid }
 import ./src/straight { Kept, is_renumbered, kept_corners, kept_counts }
 import ./src/sweep
 import ./src/thorough
@@ -106,8 +106,21 @@ pub fn split(
 
   if not skip_straight { return split_polygon(Solid(corners), mode, max_corners) }
 
-  // There's no hole that could be at fault.
-  split_skipping(corners, [corners.size], mode, max_corners) catch BadHole(_) { never }
+  // `split_with_holes` repeats these steps on purpose. `stet add` waits for the prover, and one
+  // function for both calls makes that about four times as long. Even a helper for each makes it
+  // longer. If you reshape them, run slow/first_add.sh.
+  kept = Kept(corners, [corners.size])
+  solid = Solid(kept.points) catch _ {
+    // The reason may name a straight corner, so sweep them all, just for the failure.
+    _ = Solid(corners)
+    straight.made_a_fault()
+  }
+
+  plain = split_polygon(solid, mode, max_corners)
+  answer = kept.renumbered(plain)
+  prove solid.polygon.outline() == Outline { ..shape, points: kept.points }
+  proof straight.carries_over(kept, shape, plain, answer)
+  answer
 }
 
 // Splits what's left of a polygon without its holes. Each ring may run either way round. Corners
@@ -185,10 +198,20 @@ pub fn split_with_holes(
   if holes.is_empty() { return split(corners, mode, max_corners, skip_straight) }
 
   (points, sizes) = as_one_list(corners, holes)
-  prove points == all and sizes == ring_sizes and sizes.size > 1
   if not skip_straight {
     return split_solid(Solid.with_holes(points, sizes), mode, max_corners)
   }
 
-  split_skipping(points, sizes, mode, max_corners)
+  // These are the same steps as in `split`, which says why they aren't shared.
+  kept = Kept(points, sizes)
+  solid = Solid.with_holes(kept.points, kept.sizes) catch _ {
+    _ = Solid.with_holes(points, sizes)
+    straight.made_a_fault()
+  }
+
+  plain = split_solid(solid, mode, max_corners)
+  answer = kept.renumbered(plain)
+  prove solid.polygon.outline() == Outline { ..shape, points: kept.points }
+  proof straight.carries_over(kept, shape, plain, answer)
+  answer
 }
